@@ -1,0 +1,122 @@
+// The order of play: the referee's file of courts, rest periods and ranked matches.
+import json { Json }
+import unicode
+
+// The name of a player, a court or a match.
+pub type Name = Text
+  where not it.is_blank() and it.char_list().all(c => not c.is_unsafe_to_print()),
+    "can't be blank or have control characters"
+
+// The services know a day by this id, which is a part of their URLs.
+pub type DayId = Text
+  where it.size > 0 and it.bytes.all(b => b.is_letter() or b.is_digit() or b is '-' | '_'),
+    "must be made of letters, digits, - and _"
+
+pub type Minutes = Int where it >= 0, "can't be negative"
+
+pub table Kind | players_per_side: Int {
+  singles      | 1
+  doubles      | 2
+}
+
+pub type Side = players(List<Name>) | winner_of(Name)
+
+// A match, as the order of play lists it.
+pub data Fixture { id: Name, kind: Kind, sides: [Side; 2] }
+
+pub data Rest { after_singles: Minutes, after_doubles: Minutes }
+
+// `courts` is in order of preference, and `matches` in order of rank.
+pub data Order { day: DayId, courts: List<Name>, rest_minutes: Rest, matches: List<Fixture> }
+
+pub Order is Json
+
+pub type Mistake =
+  | no_courts
+  | repeated_court(Name)
+  | repeated_match(Name)
+  | wrong_side_size(id: Name, kind: Kind)
+  | feeder_not_earlier(id: Name, feeder: Name)
+  | feeder_of_other_kind(id: Name, feeder: Name)
+  | player_twice(id: Name, player: Name)
+  | two_spellings(Name, Name)
+
+pub Mistake is Shown {
+  fn text(self) -> Text {
+    match self {
+      :no_courts => "there are no courts"
+      :repeated_court(court) => "the court {court} is listed twice"
+      :repeated_match(id) => "the match {id} is listed twice"
+      :wrong_side_size(id, kind) => "{id} is {kind.name}, so each side needs {kind.players_per_side.with_noun("player", "players")}"
+      :feeder_not_earlier(id, feeder) => "{id} waits on {feeder}, which isn't listed before it"
+      :feeder_of_other_kind(id, feeder) => "{id} and its feeder {feeder} mix singles and doubles"
+      :player_twice(id, player) => "{player} could have two places in {id}"
+      :two_spellings(first, second) => "\"{first}\" and \"{second}\" look like the same player"
+    }
+  }
+}
+
+pub fn parse(source: [u8]) -> Order {
+  order = json.decode_strict<Order>(source)
+  check_courts(order.courts)
+  check_spellings(order.matches)
+  check_draw(order.matches)
+  order
+}
+
+fn check_courts(courts: [Name]) {
+  if courts.is_empty() { fail Mistake.no_courts }
+  var seen = Set<Text>()
+  for court in courts {
+    if not seen.add(unicode.name_key(court)) { fail Mistake.repeated_court(court) }
+  }
+}
+
+// Players are told apart by name, so one with two spellings could be called to two courts.
+fn check_spellings(matches: [Fixture]) {
+  var spellings = Map<Text, Name>()
+  for fixture in matches {
+    for side in fixture.sides {
+      :players(players) = side else continue
+      for player in players {
+        first = spellings.get_or_insert(unicode.name_key(player).words().list().join(" "), player)
+        if first != player { fail Mistake.two_spellings(first, player) }
+      }
+    }
+  }
+}
+
+// Everyone who could play in a match, however its feeders end.
+data Field { kind: Kind, players: Set<Name> }
+
+fn check_draw(matches: [Fixture]) {
+  var fields = Map<Name, Field>()
+  for fixture in matches {
+    if fields.has(fixture.id) { fail Mistake.repeated_match(fixture.id) }
+    var players = Set<Name>()
+    for side in fixture.sides {
+      for player in candidates(fixture, side, fields) {
+        if not players.add(player) { fail Mistake.player_twice(fixture.id, player) }
+      }
+    }
+
+    fields[fixture.id] = Field { kind: fixture.kind, players }
+  }
+}
+
+fn candidates(fixture: Fixture, side: Side, earlier: Map<Name, Field>) -> List<Name> {
+  match side {
+    :players(players) => {
+      if players.size != fixture.kind.players_per_side {
+        fail Mistake.wrong_side_size(fixture.id, fixture.kind)
+      }
+
+      players
+    }
+    :winner_of(feeder) => {
+      field = earlier.get(feeder) else fail Mistake.feeder_not_earlier(fixture.id, feeder)
+      if field.kind != fixture.kind { fail Mistake.feeder_of_other_kind(fixture.id, feeder) }
+      field.players.keys()
+    }
+  }
+}
