@@ -1,8 +1,9 @@
-// Short ways to write an order of play in a test.
+// Short ways to write an order of play and a scoreboard in a test.
+import ./day { Call, Court, Outcome, Scoreboard, SideNumber }
 import ./order { Fixture, Name, Order, Rest, Side }
 
 // Reads "Ann", "Ann/Bea", or ">M1" for the winner of M1.
-fn side(text: Str) -> Side {
+pub fn side(text: Str) -> Side {
   if text.strip_prefix(">") is some(feeder) { return :winner_of(Name(feeder)) }
   :players(text.split('/').map(player => Name(player)))
 }
@@ -22,5 +23,41 @@ pub fn order_of(courts: [Str], matches: [Fixture]) -> Order {
     courts: courts.map(court => Name(court)),
     rest_minutes: Rest { after_singles: 60, after_doubles: 30 },
     matches,
+  }
+}
+
+pub fn at_minute(minute: Int) -> Moment { Moment.epoch() + 1m * minute }
+
+// Every court is open, and nothing has happened yet.
+pub fn dry_board(play: Order) -> Scoreboard {
+  courts = Map.of(play.courts, name => (name, Court { is_open: true, stoppages: 0 }))
+  Scoreboard { as_of: at_minute(0), courts, results: Map() }
+}
+
+pub fn finish(edit board: Scoreboard, id: Str, winner: SideNumber, is_walkover: Bool = false) {
+  board.results[Name(id)] = Outcome { winner, ended_at: board.as_of, is_walkover }
+}
+
+pub fn rain_on(edit board: Scoreboard, name: Str) {
+  edit court = board.courts.get(Name(name)) else panic("no such court")
+  if court.is_open {
+    court = Court { is_open: false, stoppages: court.stoppages + 1 }
+  }
+}
+
+pub fn reopen(edit board: Scoreboard, name: Str) {
+  edit court = board.courts.get(Name(name)) else panic("no such court")
+  court.is_open = true
+}
+
+// The day's first call, in singles.
+pub fn first_call(id: Str, court: Str, first: Str, second: Str) -> Call {
+  Call {
+    number: 1,
+    match_id: Name(id),
+    purpose: :start,
+    court: Name(court),
+    sides: [[Name(first)], [Name(second)]],
+    stoppages: 0,
   }
 }

@@ -1,0 +1,95 @@
+// Where each match stands. This is worked out afresh from the order of play, the calls that were
+// announced and the scoreboard, so the worker has nothing of its own to save or to lose.
+import json { Json }
+import ./order { Fixture, Name, Order, Side }
+
+pub type Purpose = start | resume
+
+// A summons to a court. A day's calls are numbered from 1. `stoppages` is the court's count when
+// the call was decided, which shows up a later shower even if it fell between two polls.
+pub data Call {
+  number: Int,
+  match_id: Name,
+  purpose: Purpose,
+  court: Name,
+  sides: [List<Name>; 2],
+  stoppages: Size,
+}
+
+pub Call is Json
+
+// `stoppages` is how many times the court has been closed today.
+pub data Court { is_open: Bool, stoppages: Size }
+
+pub type SideNumber = Int where 1 <= it <= 2
+pub data Outcome { winner: SideNumber, ended_at: Moment, is_walkover: Bool = false }
+
+// `as_of` is the only clock that the rules use, so that both ends of a rest are on the same one.
+pub data Scoreboard { as_of: Moment, courts: Map<Name, Court>, results: Map<Name, Outcome> }
+
+pub Scoreboard is Json
+
+// A match that's playing or suspended holds its latest call.
+pub type Phase = uncalled | playing(Call) | suspended(Call) | finished(Outcome)
+
+// A side is `winner_of` only while that winner isn't known. `players` is everyone who is known to
+// be in the match or was ever called to it, which differ if a feeder's result was corrected.
+pub data Standing { id: Name, sides: [Side; 2], players: List<Name>, phase: Phase, rest: Duration }
+
+// `matches` is in order of rank, and `courts` in order of preference.
+pub data Day { matches: List<Standing>, courts: List<Name>, board: Scoreboard, call_count: Size }
+
+pub fn Day.new(play: Order, calls: [Call], board: Scoreboard) -> Day {
+  var matches = List<Standing>()
+  for fixture in play.matches {
+    own_calls = calls.filter(call => call.match_id == fixture.id)
+    sides = [0, 1].map(at => settle(fixture.sides[at], matches, own_calls.last()?.sides[at]))
+    matches.push(Standing {
+      id: fixture.id,
+      sides: [sides[0], sides[1]],
+      players: sides.flat_map(side => known_players(side))
+        + own_calls.flat_map(call => call.players()),
+      phase: phase_of(fixture.id, calls, board),
+      rest: rest_after(fixture, play),
+    })
+  }
+
+  Day { matches, courts: play.courts, board, call_count: calls.size }
+}
+
+pub fn Day.is_over(self) -> Bool { @matches.all(standing => standing.phase is :finished(_)) }
+
+pub fn Call.players(self) -> List<Name> { @sides[0] + @sides[1] }
+
+fn phase_of(id: Name, calls: [Call], board: Scoreboard) -> Phase {
+  if board.results.get(id) is some(outcome) { return :finished(outcome) }
+  latest = calls.last_where(call => call.match_id == id) else return :uncalled
+  if board.courts.get(latest.court) == Court { is_open: true, stoppages: latest.stoppages } {
+    :playing(latest)
+  } else {
+    :suspended(latest)
+  }
+}
+
+// Fills a place with its feeder's winner. If that result has been withdrawn since the match was
+// called, the place stays with those who were called.
+fn settle(side: Side, earlier: [Standing], called: List<Name>?) -> Side {
+  :winner_of(id) = side else return side
+  feeder = earlier.first_where(standing => standing.id == id) else panic("a feeder is listed first")
+  settled = if feeder.phase is :finished(outcome) { feeder.sides[outcome.winner - 1] } else { side }
+  if settled is :winner_of(_) and called is some(players) { :players(players) } else { settled }
+}
+
+fn known_players(side: Side) -> List<Name> {
+  match side {
+    :players(players) => players
+    :winner_of(_) => []
+  }
+}
+
+fn rest_after(fixture: Fixture, play: Order) -> Duration {
+  match fixture.kind {
+    :singles => 1m * play.rest_minutes.after_singles
+    :doubles => 1m * play.rest_minutes.after_doubles
+  }
+}
