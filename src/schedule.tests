@@ -1,0 +1,128 @@
+import ./day { Scoreboard }
+import ./order { Fixture, Order }
+import ./samples { at_minute, doubles, dry_board, finish, order_of, rain_on, reopen, singles }
+
+type Venue { play: Order, calls: List<Call> = [], board: Scoreboard }
+
+fn Venue.new(courts: [Str], matches: [Fixture]) -> Venue {
+  play = order_of(courts, matches)
+  Venue { play, board: dry_board(play) }
+}
+
+// Makes every call that's due, and lists them.
+fn Venue.call_all(edit self) -> Text {
+  var made = List<Text>()
+  while next_call(Day(@play, @calls, @board)) is some(call) {
+    made.push("{call.purpose.name} {call.match_id} on {call.court}")
+    @calls.push(call)
+  }
+
+  made.join(", ")
+}
+
+fn Venue.verdict_at(self, rank: Int) -> Verdict {
+  today = Day(@play, @calls, @board)
+  verdict(today, today.matches[rank])
+}
+
+fn three_singles() -> List<Fixture> {
+  [singles("M1", "Ann", "Bea"), singles("M2", "Cat", "Dee"), singles("M3", "Eve", "Fay")]
+}
+
+test "matches take the courts in order of rank, as they clear" {
+  var venue = Venue(["A", "B"], three_singles())
+  expect venue.call_all() == "start M1 on A, start M2 on B"
+  expect venue.verdict_at(2) == :held(:no_court)
+
+  finish(edit venue.board, "M2", 1)
+  expect venue.call_all() == "start M3 on B"
+}
+
+test "a match that isn't ready is overtaken" {
+  waiting = [singles("F", ">M1", "Cat"), doubles("D", "Gil/Hal", "Ivy/Bea")]
+  var venue = Venue(["A", "B"], three_singles()[..1] + waiting + three_singles()[2..])
+  expect venue.call_all() == "start M1 on A, start M3 on B"
+  expect venue.verdict_at(1) == :held(:feeder("M1"))
+  expect venue.verdict_at(2) == :held(:on_court("Bea", "M1"))
+}
+
+test "rest runs to the minute, for winners and losers, by the kind of the last match" {
+  (first, second, minutes) = each(
+    (singles("M1", "Ann", "Bea"), doubles("M2", "Cat/Ann", "Dee/Eve"), 60),
+    (doubles("M1", "Cat/Ann", "Dee/Eve"), singles("M2", "Bea", "Ann"), 30),
+  )
+  var venue = Venue(["A", "B"], [first, second])
+  expect venue.call_all() == "start M1 on A"
+  finish(edit venue.board, "M1", each(1, 2))
+
+  venue.board.as_of = at_minute(minutes) - 1ms
+  expect venue.verdict_at(1) == :held(:resting("Ann", at_minute(minutes)))
+  venue.board.as_of = at_minute(minutes)
+  expect venue.call_all() == "start M2 on A"
+}
+
+test "a match waits for the player whose rest ends last, and a walkover earns none" {
+  var venue = Venue(["A", "B"], three_singles() + [singles("F", ">M1", ">M2")])
+  finish(edit venue.board, "M1", 1)
+  venue.board.as_of = at_minute(10)
+  finish(edit venue.board, "M2", 2)
+  expect venue.verdict_at(3) == :held(:resting("Dee", at_minute(70)))
+
+  finish(edit venue.board, "M2", 2, is_walkover: true)
+  expect venue.verdict_at(3) == :held(:resting("Ann", at_minute(60)))
+}
+
+test "results that arrive together give the same calls in either order" {
+  var venue = Venue(["A", "B"], three_singles() + [singles("M4", "Gil", "Hal")])
+  _ = venue.call_all()
+  for id in each(["M1", "M2"], ["M2", "M1"]) { finish(edit venue.board, id, 1) }
+  expect venue.call_all() == "start M3 on A, start M4 on B"
+}
+
+test "a suspended match resumes before a new one of higher rank" {
+  var venue = Venue(
+    ["A", "B"],
+    [singles("M0", "Eve", "Gil"), singles("F", ">M0", "Hal")] + three_singles()[..1],
+  )
+  expect venue.call_all() == "start M0 on A, start M1 on B"
+  finish(edit venue.board, "M0", 1)
+  for court in ["A", "B"] { rain_on(edit venue.board, court) }
+  venue.board.as_of = at_minute(90)
+  expect venue.call_all() == ""
+  expect venue.verdict_at(1) == :held(:suspended_first("M1"))
+
+  for court in ["A", "B"] { reopen(edit venue.board, court) }
+  expect venue.call_all() == "resume M1 on B, start F on A"
+}
+
+test "a suspended match keeps its own court, and moves only if that's still closed" {
+  var venue = Venue(["A", "B", "C"], three_singles())
+  rain_on(edit venue.board, "C")
+  expect venue.call_all() == "start M1 on A, start M2 on B"
+  for court in ["A", "B"] { rain_on(edit venue.board, court) }
+
+  reopen(edit venue.board, "B")
+  expect venue.call_all() == "resume M2 on B"
+  reopen(edit venue.board, "C")
+  expect venue.call_all() == "resume M1 on C"
+  reopen(edit venue.board, "A")
+  expect venue.call_all() == "start M3 on A"
+}
+
+test "two suspended matches that share a player by a corrected result take turns" {
+  var venue = Venue(
+    ["A", "B"],
+    [singles("M1", "Ann", "Bea"), singles("F", ">M1", "Cat"), singles("M2", "Bea", "Dee")],
+  )
+  finish(edit venue.board, "M1", 1, is_walkover: true)
+  expect venue.call_all() == "start F on A, start M2 on B"
+
+  finish(edit venue.board, "M1", 2, is_walkover: true)
+  for court in ["A", "B"] {
+    rain_on(edit venue.board, court)
+    reopen(edit venue.board, court)
+  }
+
+  expect venue.call_all() == "resume F on A"
+  expect venue.verdict_at(2) == :held(:on_court("Bea", "F"))
+}
