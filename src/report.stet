@@ -1,0 +1,63 @@
+// Puts the state of the day into words for the referee.
+import zone { Zone }
+import ./day { Call, Day, Standing }
+import ./order { Name, Side }
+import ./schedule { Hold }
+
+pub fn court_line(today: Day, court: Name) -> Text {
+  is_open = today.board.courts.get(court) is some(state) and state.is_open
+  "{court}: {if is_open { "open" } else { "closed" }}"
+}
+
+pub fn match_line(today: Day, standing: Standing, local: Zone) -> Text {
+  state = match standing.phase {
+    :uncalled => wait_text(today, standing, local)
+    :playing(latest) => call_text(latest)
+    :suspended(latest) => "suspended on {latest.court}, {wait_text(today, standing, local)}"
+    :finished(outcome) => {
+      winner = side_text(standing.sides[outcome.winner - 1])
+      "won by {winner}{if outcome.is_walkover { " in a walkover" } else { "" }}"
+    }
+  }
+
+  "{standing.id}: {state}"
+}
+
+pub fn call_text(call: Call) -> Text {
+  verb = match call.purpose {
+    :start => "called to"
+    :resume => "called back to"
+  }
+
+  "{verb} {call.court} ({call.sides[0].join("/")} v {call.sides[1].join("/")})"
+}
+
+pub fn clock_text(moment: Moment, local: Zone) -> Text {
+  time = local.to_local(moment).time
+  "{time.hour.zero_pad(2)}:{time.minute.zero_pad(2)}"
+}
+
+fn wait_text(today: Day, standing: Standing, local: Zone) -> Text {
+  match schedule.verdict(today, standing) {
+    :ready(_) => "ready to be called"
+    :held(hold) => "waiting for {hold_text(hold, local)}"
+    :settled => panic("only a match that's uncalled or suspended waits")
+  }
+}
+
+fn hold_text(hold: Hold, local: Zone) -> Text {
+  match hold {
+    :feeder(id) => "the winner of {id}"
+    :on_court(player, id) => "{player}, who is playing {id}"
+    :resting(player, until) => "{player}, who rests until {clock_text(until, local)}"
+    :suspended_first(id) => "{id}, which is suspended, to resume first"
+    :no_court => "a court"
+  }
+}
+
+fn side_text(side: Side) -> Text {
+  match side {
+    :players(players) => players.join("/")
+    :winner_of(id) => "the winner of {id}"
+  }
+}

@@ -1,0 +1,43 @@
+import ./samples { at_minute, doubles, dry_board, finish, first_call, order_of, rain_on, singles }
+
+fn lines(today: Day) -> List<Text> {
+  today.matches.map(standing => match_line(today, standing, Zone.new_utc()))
+}
+
+test "each match says where it stands, or why it waits" {
+  play = order_of(
+    ["A", "B"],
+    [
+      singles("M1", "Ann", "Bea"),
+      doubles("M2", "Cat/Dee", "Eve/Fay"),
+      singles("M3", ">M1", "Gil"),
+      singles("M4", "Bea", "Hal"),
+      singles("M5", "Ivy", "Dee"),
+      singles("M6", "Jo", "Kim"),
+      singles("M7", "Lou", "Mia"),
+    ],
+  )
+  calls = [first_call("M1", "A", "Ann", "Bea")]
+  var board = dry_board(play)
+  board.as_of = at_minute(9 * 60 + 35)
+  finish(edit board, "M2", 1)
+  finish(edit board, "M7", 2, is_walkover: true)
+  expect lines(Day(play, calls, board)) == [
+    "M1: called to A (Ann v Bea)",
+    "M2: won by Cat/Dee",
+    "M3: waiting for the winner of M1",
+    "M4: waiting for Bea, who is playing M1",
+    "M5: waiting for Dee, who rests until 10:05",
+    "M6: ready to be called",
+    "M7: won by Mia in a walkover",
+  ]
+
+  for court in ["A", "B"] { rain_on(edit board, court) }
+  wet = lines(Day(play, calls, board))
+  expect wet[0] == "M1: suspended on A, waiting for a court"
+  expect wet[5] == "M6: waiting for M1, which is suspended, to resume first"
+}
+
+test "any time can be shown" (moment: Moment) {
+  expect clock_text(moment, Zone.new_utc()).size == 5
+}
