@@ -1,38 +1,74 @@
 // order-of-play COMMAND FILE
 //
-// Runs a tennis tournament's day from the order of play in FILE.
+// Runs a tennis tournament's day from the order of play in FILE. SCORING_URL and ANNOUNCER_URL say
+// where the two services are.
 import cli
+import client
 import io
 import system
+import zone { Zone }
 import ./order { Order }
+import ./report
+import ./services { Services }
+import ./watch { Watch }
 
-// Calls a tennis tournament's matches as courts clear and results arrive.
+// Calls a tennis tournament's matches as courts clear and results arrive. SCORING_URL and
+// ANNOUNCER_URL say where the two services are.
 type Command =
-  | check(file: cli.File)  // look for mistakes in an order of play
+  | check(file: cli.File)   // look for mistakes in an order of play
+  | status(file: cli.File)  // show where each match stands, and why it waits
 
 Command is cli.Cli
 
-type Failure = bad_input(Text)
+type Failure = bad_input(Text) | no_answer(Text)
 
 fn read_order(file: cli.File) -> Order {
   source = io.read(file.path()) catch e { fail Failure.bad_input("{e}") }
   order.parse(source) catch e { fail Failure.bad_input("{e}") }
 }
 
-fn check(play: Order) -> u8 {
+fn start_watch(file: cli.File) -> Watch {
+  play = read_order(file)
+  Watch(play, Services.from_env() catch e { fail Failure.bad_input("{e}") })
+}
+
+fn local_zone() -> Zone {
+  zone.local(system.time_zone()) catch e { fail Failure.bad_input("{e}") }
+}
+
+fn check(play: Order) {
   matches = play.matches.size.with_noun("match", "matches")
   Console.print("{play.day}: {matches} on {play.courts.size.with_noun("court", "courts")}")
-  0
+}
+
+fn status(take view: Watch, local: Zone) {
+  if view.refresh().first() is some(trouble) { fail Failure.no_answer("{trouble}") }
+  today = view.today() else panic("both services have answered")
+  Console.print("As of {report.clock_text(today.board.as_of, local)}")
+  for court in today.courts { Console.print(report.court_line(today, court)) }
+  for standing in today.matches { Console.print(report.match_line(today, standing, local)) }
+}
+
+fn perform(command: Command) {
+  // The pool is quiet because each failure is reported in the referee's terms.
+  with Http = client.new_pool(quiet: true) {
+    match command {
+      :check(file) => check(read_order(file))
+      :status(file) => status(start_watch(file), local_zone())
+    }
+  }
 }
 
 fn main() -> u8 {
   command = cli.read<Command>("order-of-play") catch e { return cli.report(e) }
-  {
-    match command {
-      :check(file) => check(read_order(file))
+  perform(command) catch failure {
+    (exit_code, message) = match failure {
+      :bad_input(message) => (u8(2), message)
+      :no_answer(message) => (u8(3), message)
     }
-  } catch failure {
-    :bad_input(message) = failure
-    io.report(2, "order-of-play: {system.unquoted_line(message)}")
+
+    return io.report(exit_code, "order-of-play: {system.unquoted_line(message)}")
   }
+
+  0
 }

@@ -1,0 +1,33 @@
+// The two web services, which README.md describes. Each function makes one attempt, since it's the
+// worker that retries, after a fresh look at the day.
+import error
+import json { Json }
+import settings
+import web
+import ./day { Call, Scoreboard }
+import ./order { DayId }
+
+const timeout: Duration = 5s
+
+pub type Services { scoring: web.Client, announcer: web.Client }
+
+pub fn Services.from_env() -> Services {
+  scoring = settings.url("SCORING_URL") else fail error.bad_request("SCORING_URL isn't set")
+  announcer = settings.url("ANNOUNCER_URL") else fail error.bad_request("ANNOUNCER_URL isn't set")
+  Services { scoring: client_for(scoring), announcer: client_for(announcer) }
+}
+
+fn client_for(url: Url) -> web.Client {
+  web.Client { site: web.site(url), timeout, headers: [("cache-control", "no-cache")] }
+}
+
+// One request covers every court, so that a result is never seen without the rain that came first.
+pub fn Services.scoreboard(self, day_id: DayId) -> Scoreboard {
+  @scoring.get_json<Scoreboard>("/days/{day_id}/scoreboard")
+}
+
+data CallList is Json { calls: List<Call> }
+
+pub fn Services.calls_after(self, day_id: DayId, number: Int) -> List<Call> {
+  @announcer.get_json<CallList>("/days/{day_id}/calls?after={number}").calls
+}
