@@ -19,9 +19,52 @@ pub Club is Peers {
         after = request.query.get("after")?.to_int() else return FakeResponse { status: 400 }
         FakeResponse { body: `{"calls":` + json.encode(@calls[after..]) + "}" }
       }
+      ("announcer", ["PUT", "days", _, "calls", number]) => {
+        call = json.try_decode<Call>(request.body) else panic("the worker sent a bad call")
+        expect number.to_int() == call.number and call.number <= @calls.size + 1
+        if call.number > @calls.size { @announce(call) }
+        FakeResponse { body: json.encode(@calls[call.number - 1]) }
+      }
       else => FakeResponse { status: 404 }
     }
   }
+}
+
+// Checks the rules as the call is heard, however late that is.
+fn Club.announce(edit self, call: Call) {
+  for earlier in @calls {
+    if earlier.match_id == call.match_id {
+      expect call.purpose == :resume
+      continue
+    }
+
+    shares_player = call.players().any(player => earlier.players().has(player))
+    if @board.results.get(earlier.match_id) is some(outcome) {
+      rest = if earlier.sides[0].size == 1 { 60m } else { 30m }
+      expect not shares_player or @board.as_of >= outcome.ended_at + rest
+    } else {
+      expect not shares_player
+      if @latest_call(earlier.match_id) == earlier and not @was_rained_on(earlier) {
+        expect earlier.court != call.court
+      }
+    }
+  }
+
+  if call.purpose == :resume {
+    expect @latest_call(call.match_id) is some(latest) and @was_rained_on(latest)
+  }
+
+  @calls.push(call)
+}
+
+fn Club.latest_call(self, id: Str) -> Call? { @calls.last_where(call => call.match_id == id) }
+
+fn Club.was_rained_on(self, call: Call) -> Bool {
+  @board.courts.get(call.court)?.stoppages != call.stoppages
+}
+
+pub fn Club.heard(self) -> Text {
+  @calls.map(call => "{call.purpose.name} {call.match_id} on {call.court}").join(", ")
 }
 
 pub fn Club.finish(edit self, id: Str, winner: SideNumber, now: Moment) {
@@ -30,5 +73,7 @@ pub fn Club.finish(edit self, id: Str, winner: SideNumber, now: Moment) {
 }
 
 pub fn Club.rain_on(edit self, court: Str) { samples.rain_on(edit @board, court) }
+
+pub fn Club.reopen(edit self, court: Str) { samples.reopen(edit @board, court) }
 
 pub fn Club.add_call(edit self, call: Call) { @calls.push(call) }

@@ -7,18 +7,28 @@ import client
 import io
 import system
 import zone { Zone }
+import ./narrator { Narrator }
 import ./order { Order }
 import ./report
 import ./services { Services }
 import ./watch { Watch }
+import ./worker
 
 // Calls a tennis tournament's matches as courts clear and results arrive. SCORING_URL and
 // ANNOUNCER_URL say where the two services are.
 type Command =
-  | check(file: cli.File)   // look for mistakes in an order of play
-  | status(file: cli.File)  // show where each match stands, and why it waits
+  | check(file: cli.File)      // look for mistakes in an order of play
+  | status(file: cli.File)     // show where each match stands, and why it waits
+  | run(file: cli.File, Pace)  // call the matches, until the day is over
+
+data Pace {
+  poll: Interval = 5s,  // how long to wait between polls, and before a retry
+}
+
+type Interval = Duration where it > 0s, "must be more than 0s"
 
 Command is cli.Cli
+Pace is cli.Cli
 
 type Failure = bad_input(Text) | no_answer(Text)
 
@@ -49,12 +59,19 @@ fn status(take view: Watch, local: Zone) {
   for standing in today.matches { Console.print(report.match_line(today, standing, local)) }
 }
 
+fn run(take view: Watch, local: Zone, poll: Duration) {
+  var voice = Narrator(local)
+  worker.run(edit view, edit voice, poll)
+  Console.print("Every match has a result.")
+}
+
 fn perform(command: Command) {
   // The pool is quiet because each failure is reported in the referee's terms.
   with Http = client.new_pool(quiet: true) {
     match command {
       :check(file) => check(read_order(file))
       :status(file) => status(start_watch(file), local_zone())
+      :run(file, pace) => run(start_watch(file), local_zone(), pace.poll)
     }
   }
 }

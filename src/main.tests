@@ -1,8 +1,9 @@
 // These tests run the real main against fakes of both services, on a simulated network and clock.
 // Each begins at 09:00 UTC.
+import json
 import server/scenarios {
-  Behavior, CommandResult, Peers, peer_address, run_command, set_peer, set_peer_behavior,
-  write_file,
+  Behavior, CommandResult, PeerResponse, Peers, peer_address, run_command, set_peer,
+  set_peer_behavior, start_command, wait, write_file,
 }
 import ./day
 import ./fakes { Club }
@@ -100,5 +101,100 @@ test "the announcer's calls have to fit the order of play" {
   at_the_club(() => {
     Peers.add_call(call)
     expect run_command("status day.json") == failed_with(3, "trouble with the announcer: {reason}")
+  })
+}
+
+// ## Running a day
+
+test "a day with rain, as the referee sees it" {
+  at_the_club(() => {
+    runner = start_command("run day.json --poll 20s")
+    wait(70s)
+    Peers.finish("SF1", 1, Clock.now())
+    wait(1m)
+    Peers.rain_on("Centre")
+    Peers.rain_on("Court 2")
+    wait(1m)
+    Peers.reopen("Centre")
+    wait(1m)
+    Peers.finish("SF2", 2, Clock.now())
+    wait(55m)
+    wait(6m)
+    Peers.reopen("Court 2")
+    wait(1m)
+    Peers.finish("D", 1, Clock.now())
+    Peers.finish("F", 2, Clock.now())
+    expect runner.wait_for_exit(1m) == 0
+    expect runner.stderr() == ""
+    expect runner.stdout() == """
+      09:00 Centre: open
+      09:00 Court 2: open
+      09:00 SF1: called to Centre (Ann v Bea)
+      09:00 SF2: called to Court 2 (Cat v Dee)
+      09:00 F: waiting for the winner of SF1
+      09:00 D: waiting for Bea, who is playing SF1
+      09:01 SF1: won by Ann
+      09:01 F: waiting for the winner of SF2
+      09:01 D: waiting for Bea, who rests until 10:01
+      09:02 Centre: closed
+      09:02 Court 2: closed
+      09:02 SF2: suspended on Court 2, waiting for a court
+      09:03 Centre: open
+      09:03 SF2: suspended on Court 2, ready to be called
+      09:03 SF2: called back to Centre (Cat v Dee)
+      09:04 SF2: won by Dee
+      09:04 F: waiting for Dee, who rests until 10:04
+      10:01 D: called to Centre (Bea/Eve v Fay/Gil)
+      10:04 F: waiting for a court
+      10:05 Court 2: open
+      10:05 F: called to Court 2 (Ann v Dee)
+      10:06 F: won by Dee
+      10:06 D: won by Bea/Eve
+      Every match has a result.
+
+      """
+  })
+}
+
+test "a shower that falls between two polls still earns a call back" {
+  at_the_club(() => {
+    _ = start_command("run day.json")
+    wait(2s)
+    Peers.rain_on("Court 2")
+    Peers.reopen("Court 2")
+    wait(1m)
+    expect Peers.heard() == "start SF1 on Centre, start SF2 on Court 2, resume SF2 on Court 2"
+  })
+}
+
+test "nobody is called while a service fails, and the referee is told once" {
+  (peer, title) = each(("scoring", "the scoring service"), ("announcer", "the announcer"))
+  fault = each(PeerResponse.stall, :down, :drop, :status(500), :status(401))
+  at_the_club(() => {
+    set_peer(peer, fault)
+    runner = start_command("run day.json")
+    wait(1m)
+    expect Peers.heard() == ""
+
+    set_peer(peer, :ok)
+    wait(20s)
+    expect Peers.heard() == "start SF1 on Centre, start SF2 on Court 2"
+    [began, ended] = runner.stderr().lines() else panic("expected two lines: {runner.stderr()}")
+    expect began.starts_with("09:00 trouble with {title}: ")
+    expect ended == "09:01 {title} is answering again"
+  })
+}
+
+test "a scoreboard from before the rain is ignored" {
+  at_the_club(() => {
+    dry = json.encode(day.Scoreboard { ..Peers.board, as_of: Clock.now() - 1m })
+    Peers.rain_on("Centre")
+    Peers.rain_on("Court 2")
+    runner = start_command("run day.json")
+    wait(2s)
+    set_peer_behavior("scoring", Behavior { body: dry })
+    wait(1m)
+    expect Peers.heard() == ""
+    expect runner.stderr().contains("its scoreboard is older than the last one")
   })
 }

@@ -31,3 +31,10 @@ data CallList is Json { calls: List<Call> }
 pub fn Services.calls_after(self, day_id: DayId, number: Int) -> List<Call> {
   @announcer.get_json<CallList>("/days/{day_id}/calls?after={number}").calls
 }
+
+// Returns the call that was announced under this one's number. That's another if an earlier attempt
+// or another worker got there first. The announcer uses each number once, so repeating is safe.
+pub fn Services.announce(self, day_id: DayId, call: Call) -> Call {
+  request = web.Request { method: "PUT", body: :json(json.encode(call)) }
+  @announcer.request("/days/{day_id}/calls/{call.number}", request).parse_json<Call>()
+}

@@ -1,6 +1,6 @@
 // What the worker has learned from the services. A reply that fails or makes no sense leaves what
 // was known before.
-import ./day { Day, Scoreboard }
+import ./day { Call, Day, Scoreboard }
 import ./ledger { Ledger }
 import ./order { Order }
 import ./services { Services }
@@ -44,6 +44,12 @@ pub fn Watch.refresh(edit self) -> List<Trouble> {
 
   @read_board() catch e { troubles.push(Trouble { service: :scoring, reason: "{e}" }) }
   troubles
+}
+
+pub fn Watch.announce(edit self, call: Call) {
+  @ledger.record(@services.announce(@play.day, call), @play) catch e {
+    fail Trouble { service: :announcer, reason: "{call.match_id}'s call is unconfirmed: {e}" }
+  }
 }
 
 fn Watch.read_calls(edit self) {
