@@ -1,10 +1,18 @@
-// The worker's copy of the announcer's numbered list of calls.
+// The worker's copy of the announcer's numbered list of calls, and the calls that it sent with no
+// answer.
 import ./day { Call }
 import ./order { Order }
 
-pub type Ledger { pub readonly announced: List<Call> }
+// The unconfirmed calls are attempts at the next number, so at most one of them can be announced.
+pub type Ledger { pub readonly announced: List<Call>, pub readonly unconfirmed: List<Call> }
 
-pub fn Ledger.new() -> Ledger { Ledger { announced: [] } }
+pub fn Ledger.new() -> Ledger { Ledger { announced: [], unconfirmed: [] } }
+
+pub fn Ledger.note_attempt(edit self, call: Call) {
+  require call.number == @announced.size + 1
+
+  @unconfirmed.push_unique(call)
+}
 
 // Adds the call that the announcer says came next. One that doesn't fit the order of play can't be
 // passed over, since its players may be on court.
@@ -17,6 +25,7 @@ pub fn Ledger.record(edit self, call: Call, play: Order) {
 
   if not play.courts.has(call.court) { fail Misfit.unknown(call.court) }
   @announced.push(call)
+  @unconfirmed.clear()
 }
 
 pub type Misfit = out_of_turn(number: Int, expected: Int) | unknown(Text)

@@ -5,8 +5,10 @@
 import cli
 import client
 import io
+import sockets
 import system
 import zone { Zone }
+import ./day { Call }
 import ./narrator { Narrator }
 import ./order { Order }
 import ./report
@@ -30,7 +32,7 @@ type Interval = Duration where it > 0s, "must be more than 0s"
 Command is cli.Cli
 Pace is cli.Cli
 
-type Failure = bad_input(Text) | no_answer(Text)
+type Failure = unconfirmed_call | bad_input(Text) | no_answer(Text)
 
 fn read_order(file: cli.File) -> Order {
   source = io.read(file.path()) catch e { fail Failure.bad_input("{e}") }
@@ -61,8 +63,22 @@ fn status(take view: Watch, local: Zone) {
 
 fn run(take view: Watch, local: Zone, poll: Duration) {
   var voice = Narrator(local)
-  worker.run(edit view, edit voice, poll)
-  Console.print("Every match has a result.")
+
+  // The report is made inside, where another signal or a closed pipe can't cut it off.
+  _ = sockets.until_signal([:int, :term, :hup], 5s, () => {
+    ending = worker.run(edit view, edit voice, poll)
+    sign_off(ending, view.ledger.unconfirmed)
+  })
+
+  if not view.ledger.unconfirmed.is_empty() { fail Failure.unconfirmed_call }
+}
+
+fn sign_off(ending: worker.Ending, unconfirmed: [Call]) {
+  for call in unconfirmed { io.print_error(report.unconfirmed_line(call)) }
+  Console.print(match ending {
+    :day_over => "Every match has a result."
+    :stopped => "Stopped. Run the same command to carry on."
+  })
 }
 
 fn perform(command: Command) {
@@ -80,6 +96,7 @@ fn main() -> u8 {
   command = cli.read<Command>("order-of-play") catch e { return cli.report(e) }
   perform(command) catch failure {
     (exit_code, message) = match failure {
+      :unconfirmed_call => (u8(1), "the announcer didn't confirm every call")
       :bad_input(message) => (u8(2), message)
       :no_answer(message) => (u8(3), message)
     }

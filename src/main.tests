@@ -1,6 +1,7 @@
 // These tests run the real main against fakes of both services, on a simulated network and clock.
 // Each begins at 09:00 UTC.
 import json
+import unix
 import server/scenarios {
   Behavior, CommandResult, PeerResponse, Peers, peer_address, run_command, set_peer,
   set_peer_behavior, start_command, wait, write_file,
@@ -196,5 +197,87 @@ test "a scoreboard from before the rain is ignored" {
     wait(1m)
     expect Peers.heard() == ""
     expect runner.stderr().contains("its scoreboard is older than the last one")
+  })
+}
+
+// ## Retrying and stopping
+
+// Reading the list of calls still works.
+fn set_announcing(behavior: Behavior) {
+  set_peer_behavior("announcer", Behavior { ..behavior, path: "/days/riverside-saturday/calls/" })
+}
+
+test "a call whose reply is lost, late or garbled is announced once" {
+  fault =
+    each(Behavior { delay: 20s }, Behavior { response: :late(12s) }, Behavior { body: "<html>" })
+  at_the_club(() => {
+    set_announcing(fault)
+    runner = start_command("run day.json")
+    wait(2m)
+    expect Peers.heard() == "start SF1 on Centre, start SF2 on Court 2"
+    expect runner.stderr().contains("SF1's call is unconfirmed")
+
+    runner.signal(:term)
+    expect runner.wait_for_exit(1s) == 0
+    expect not runner.stderr().contains("may have been")
+  })
+}
+
+test "a call that lands after the worker has chosen another court is the one that stands" {
+  at_the_club(() => {
+    set_announcing(Behavior { response: :late(8s) })
+    runner = start_command("run day.json")
+    wait(2s)
+    Peers.rain_on("Centre")
+    wait(5s)
+    set_announcing(Behavior {})
+    wait(1m)
+    expect Peers.heard() == "start SF1 on Centre, resume SF1 on Court 2"
+    expect runner.stdout().contains("SF1: suspended on Centre")
+  })
+}
+
+test "a stop reports each call that may have been announced" {
+  signal = each(unix.SignalKind.int, :term, :hup)
+  at_the_club(() => {
+    set_announcing(Behavior { response: :stall })
+    runner = start_command("run day.json")
+    wait(15s)
+    Peers.rain_on("Centre")
+    wait(7s)  // The third attempt is still under way.
+    runner.signal(signal)
+    expect runner.wait_for_exit(1s) == 1
+    expect runner.stderr().lines()[1..] == [
+      "unconfirmed: SF1 may have been called to Centre (Ann v Bea), as call 1",
+      "unconfirmed: SF1 may have been called to Court 2 (Ann v Bea), as call 1",
+      "order-of-play: the announcer didn't confirm every call",
+    ]
+  })
+}
+
+test "a call that's still unconfirmed at the end of the day is reported" {
+  at_the_club(() => {
+    set_announcing(Behavior { response: :status(500) })
+    runner = start_command("run day.json")
+    wait(2s)
+    for id in ["SF1", "SF2", "F", "D"] { Peers.finish(id, 1, Clock.now()) }
+    expect runner.wait_for_exit(1m) == 1
+    expect runner.stderr().contains("unconfirmed: SF1 may have been called to Centre")
+  })
+}
+
+test "a worker that's started again carries on, and remembers who is resting" {
+  at_the_club(() => {
+    first = start_command("run day.json")
+    wait(1m)
+    first.signal(:int)
+    expect first.wait_for_exit(1s) == 0
+    expect first.stdout().ends_with("Stopped. Run the same command to carry on.\n")
+
+    Peers.finish("SF1", 1, Clock.now())
+    second = start_command("run day.json")
+    wait(1m)
+    expect Peers.heard() == "start SF1 on Centre, start SF2 on Court 2"
+    expect second.stdout().contains("D: waiting for Bea, who rests until 10:01")
   })
 }

@@ -23,7 +23,11 @@ pub fn match_line(today: Day, standing: Standing, local: Zone) -> Text {
   "{standing.id}: {state}"
 }
 
-pub fn call_text(call: Call) -> Text {
+pub fn unconfirmed_line(call: Call) -> Text {
+  "unconfirmed: {call.match_id} may have been {call_text(call)}, as call {call.number}"
+}
+
+fn call_text(call: Call) -> Text {
   verb = match call.purpose {
     :start => "called to"
     :resume => "called back to"

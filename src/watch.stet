@@ -19,7 +19,7 @@ pub Trouble is Shown {
 pub type Watch {
   play: Order,
   services: Services,
-  ledger: Ledger,
+  pub readonly ledger: Ledger,
   has_read_calls: Bool = false,
   board: Scoreboard? = none,
 }
@@ -47,6 +47,7 @@ pub fn Watch.refresh(edit self) -> List<Trouble> {
 }
 
 pub fn Watch.announce(edit self, call: Call) {
+  @ledger.note_attempt(call)
   @ledger.record(@services.announce(@play.day, call), @play) catch e {
     fail Trouble { service: :announcer, reason: "{call.match_id}'s call is unconfirmed: {e}" }
   }

@@ -7,8 +7,10 @@ import ./watch { Trouble, Watch }
 
 type Next = carry_on | pause | finish
 
+pub type Ending = day_over | stopped
+
 // Returns when every match has a result, or when it's canceled.
-pub fn run(edit view: Watch, edit voice: Narrator, poll: Duration) {
+pub fn run(edit view: Watch, edit voice: Narrator, poll: Duration) -> Ending {
   while not tasks.is_canceled() {
     var troubles = view.refresh()
     next = act(edit view, edit voice, edit troubles)
@@ -18,9 +20,11 @@ pub fn run(edit view: Watch, edit voice: Narrator, poll: Duration) {
     match next {
       :carry_on => {}
       :pause => _ = tasks.sleep(poll)
-      :finish => return
+      :finish => return :day_over
     }
   }
+
+  :stopped
 }
 
 fn act(edit view: Watch, edit voice: Narrator, edit troubles: List<Trouble>) -> Next {
