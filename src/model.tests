@@ -1,0 +1,142 @@
+// Compares the calls with those of a referee who follows the day an event at a time, with a pencil.
+import json
+import ./day { Call, Day, SideNumber }
+import ./order { Fixture, Name, Order, Side }
+import ./samples
+import ./schedule
+
+const courts: List<Text> = ["A", "B", "C"]
+
+type State = to_play | on(Text) | stopped_on(Text) | won_by(List<Name>)
+
+type Referee {
+  play: Order,
+  states: Map<Text, State>,
+  closed: Set<Text> = Set(),
+  rested_at: Map<Text, Int> = Map(),
+  minute: Int = 0,
+}
+
+fn Referee.state(self, id: Str) -> State { @states.get(id) else panic("no such match") }
+
+fn Referee.team(self, side: Side) -> List<Name> {
+  match side {
+    :players(players) => players
+    :winner_of(id) => if @state(id) is :won_by(players) { players } else { [] }
+  }
+}
+
+fn Referee.people(self, fixture: Fixture) -> List<Name> {
+  @team(fixture.sides[0]) + @team(fixture.sides[1])
+}
+
+fn Referee.match_on(self, court: Str) -> Fixture? {
+  @play.matches.first_where(fixture => @state(fixture.id) == :on(court))
+}
+
+fn Referee.is_available(self, player: Name) -> Bool {
+  (@rested_at.get(player) else 0) <= @minute
+    and not courts.any(court => @match_on(court) is some(fixture) and @people(fixture).has(player))
+}
+
+fn Referee.choose(self) -> (Fixture, Text)? {
+  free = courts.filter(court => not @closed.has(court) and @match_on(court) is none)
+  stopped = @play.matches.filter(fixture => @state(fixture.id) is :stopped_on(_))
+  spare = free.filter(court => not @states.values().has(:stopped_on(court)))
+  for fixture in stopped {
+    if @state(fixture.id) is :stopped_on(own) and free.has(own) { return (fixture, own) }
+    if spare.first() is some(court) { return (fixture, court) }
+  }
+
+  if not stopped.is_empty() { return none }
+  fixture = try @play.matches.first_where(
+    each_one => @state(each_one.id) == :to_play
+      and each_one.sides.all(side => not @team(side).is_empty())
+      and @people(each_one).all(player => @is_available(player))
+  )
+  (fixture, try free.first())
+}
+
+type Pick = Int where 0 <= it < 12
+type CourtIndex = Int where 0 <= it < 3
+type Step = result(CourtIndex, SideNumber) | rain(CourtIndex) | dry(CourtIndex) | half_hour | minute
+
+data Entry { is_doubles: Bool, picks: [Pick; 4] }
+
+// Picks from 9 players, so that they clash, or else an earlier match. Skips what can't be played.
+fn draw(entries: [Entry]) -> Order {
+  var play = samples.order_of(["A", "B", "C"], [])
+  for entry in entries {
+    sides = [0, 2].map(at => {
+      (pick, partner) = (entry.picks[at], entry.picks[at + 1])
+      if pick >= 9 {
+        ">M{partner % 4}"
+      } else if entry.is_doubles {
+        "P{pick}/P{partner}"
+      } else {
+        "P{pick}"
+      }
+    })
+
+    var fixture = samples.singles("M{play.matches.size}", sides[0], sides[1])
+    if entry.is_doubles { fixture.kind = :doubles }
+    play = order.parse(json.encode(Order { ..play, matches: play.matches + [fixture] })) catch _ {
+      continue
+    }
+  }
+
+  play
+}
+
+// The events of a batch arrive together.
+test "the calls are the referee's" (entries: [Entry; 16], batches: [[Step; 3]; 16]) {
+  play = draw(entries)
+  var referee = Referee {
+    play,
+    states: Map.of(play.matches, fixture => (Text(fixture.id), State.to_play)),
+  }
+
+  var board = samples.dry_board(play), calls = List<Call>()
+  for batch in batches {
+    while referee.choose() is some((fixture, court)) {
+      call = schedule.next_call(Day(play, calls, board)) else panic("{fixture.id} wasn't called")
+      expect call.match_id == fixture.id and call.court == court
+      expect call.players() == referee.people(fixture)
+      expect (call.purpose == :start) == (referee.state(fixture.id) == :to_play)
+      calls.push(call)
+      referee.states[fixture.id] = :on(court)
+    }
+
+    expect schedule.next_call(Day(play, calls, board)) is none
+    for step in batch {
+      match step {
+        :result(at, winner) => {
+          fixture = referee.match_on(courts[at]) else continue
+          for player in referee.people(fixture) {
+            referee.rested_at[player] = referee.minute
+              + if fixture.kind == :singles { 60 } else { 30 }
+          }
+
+          referee.states[fixture.id] = :won_by(referee.team(fixture.sides[winner - 1]))
+          samples.finish(edit board, fixture.id, winner)
+        }
+        :rain(at) => {
+          if referee.match_on(courts[at]) is some(fixture) {
+            referee.states[fixture.id] = :stopped_on(courts[at])
+          }
+
+          referee.closed.add(courts[at])
+          samples.rain_on(edit board, courts[at])
+        }
+        :dry(at) => {
+          referee.closed.swap_remove(courts[at])
+          samples.reopen(edit board, courts[at])
+        }
+        :half_hour => referee.minute += 30
+        :minute => referee.minute += 1
+      }
+
+      board.as_of = samples.at_minute(referee.minute)
+    }
+  }
+}
