@@ -77,3 +77,11 @@ pub fn Club.rain_on(edit self, court: Str) { samples.rain_on(edit @board, court)
 pub fn Club.reopen(edit self, court: Str) { samples.reopen(edit @board, court) }
 
 pub fn Club.add_call(edit self, call: Call) { @calls.push(call) }
+
+// Ends every match that's being played.
+pub fn Club.finish_all(edit self, now: Moment) {
+  for call in copy @calls {
+    is_playing = @latest_call(call.match_id) == call and not @was_rained_on(call)
+    if is_playing and not @board.results.has(call.match_id) { @finish(call.match_id, 1, now) }
+  }
+}
