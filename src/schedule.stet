@@ -15,6 +15,22 @@ pub type Verdict = ready(Call) | held(Hold) | settled
 // Returns the call for the highest-ranked match that's ready. This looks at all the results at
 // once, so the order in which they arrived makes no difference.
 pub fn next_call(today: Day) -> Call? {
+  claim if result is some(call) { nobody_is_on_court(today, call.sides[0] + call.sides[1]) }
+  claim if result is some(call) { everyone_has_rested(today, call.sides[0] + call.sides[1]) }
+  claim if result is some(call) { is_open_and_empty(today, call.court) }
+  claim if result is some(call) { call.number == today.call_count + 1 }
+  claim if result is some(call) and call.purpose is :start { nothing_is_suspended(today) }
+  claim if result is some(call) {
+    any standing in today.matches { is_call_for(call, standing) }
+  }
+
+  // A new match that could go on is never left waiting, and never overtaken.
+  claim every rank, standing in today.matches {
+    if could_start(today, standing) {
+      result is some(call) and any at in 0..=rank { today.matches[at].id == call.match_id }
+    }
+  }
+
   for standing in today.matches {
     if verdict(today, standing) is :ready(call) { return call }
   }
@@ -23,6 +39,17 @@ pub fn next_call(today: Day) -> Call? {
 }
 
 pub fn verdict(today: Day, standing: Standing) -> Verdict {
+  claim if result is :ready(call) {
+    nobody_is_on_court(today, call.sides[0] + call.sides[1])
+      and everyone_has_rested(today, call.sides[0] + call.sides[1])
+      and is_open_and_empty(today, call.court)
+      and is_call_for(call, standing)
+      and call.number == today.call_count + 1
+      and (call.purpose is :resume or nothing_is_suspended(today))
+  }
+
+  claim if could_start(today, standing) { result is :ready(_) }
+
   if standing.phase is :playing(_) | :finished(_) { return :settled }
   first = match standing.sides[0] {
     :players(players) => players
@@ -54,6 +81,8 @@ pub fn verdict(today: Day, standing: Standing) -> Verdict {
 }
 
 fn on_court(today: Day, players: [Name]) -> Hold? {
+  claim (result is none) == nobody_is_on_court(today, players)
+
   for other in today.matches {
     if other.phase is :playing(_) and shared_player(other, players) is some(player) {
       return :on_court(player, other.id)
@@ -65,8 +94,18 @@ fn on_court(today: Day, players: [Name]) -> Hold? {
 
 // Every finished match counts, since a long rest after singles can outlast a later one.
 fn longest_rest(today: Day, players: [Name]) -> Hold? {
+  claim (result is none) == everyone_has_rested(today, players)
+
   var longest: Hold? = none, rested_at = today.board.as_of
   for other in today.matches {
+    invariant if longest is none {
+      rested_at == today.board.as_of
+    } else {
+      not everyone_has_rested(today, players)
+    }
+
+    invariant rested_at >= today.board.as_of
+
     :finished(outcome) = other.phase else continue
     until = outcome.ended_at + other.rest
     if not outcome.is_walkover
@@ -97,4 +136,55 @@ fn is_free(today: Day, court: Name) -> Bool {
 
 fn is_kept(today: Day, court: Name) -> Bool {
   today.matches.any(other => other.phase is :suspended(latest) and latest.court == court)
+}
+
+// ## The rules, as the claims state them
+
+spec fn nobody_is_on_court(today: Day, players: [Name]) -> Bool {
+  every other in today.matches {
+    if other.phase is :playing(_) {
+      every player in players { not other.players.has(player) }
+    }
+  }
+}
+
+spec fn everyone_has_rested(today: Day, players: [Name]) -> Bool {
+  every other in today.matches {
+    if other.phase is :finished(outcome) and not outcome.is_walkover {
+      every player in players {
+        if other.players.has(player) { outcome.ended_at + other.rest <= today.board.as_of }
+      }
+    }
+  }
+}
+
+spec fn is_open_and_empty(today: Day, court: Name) -> Bool {
+  (today.board.courts.get(court) is some(state) and state.is_open)
+    and every other in today.matches {
+      if other.phase is :playing(latest) { latest.court != court }
+    }
+}
+
+spec fn nothing_is_suspended(today: Day) -> Bool {
+  every other in today.matches { other.phase is not :suspended(_) }
+}
+
+spec fn is_call_for(call: Call, standing: Standing) -> Bool {
+  call.match_id == standing.id
+    and (standing.sides[0] is :players(first) and first == call.sides[0])
+    and (standing.sides[1] is :players(second) and second == call.sides[1])
+    and match call.purpose {
+      :start => standing.phase is :uncalled
+      :resume => standing.phase is :suspended(_)
+    }
+}
+
+spec fn could_start(today: Day, standing: Standing) -> Bool {
+  standing.phase is :uncalled
+    and nothing_is_suspended(today)
+    and (any court in today.courts { is_open_and_empty(today, court) })
+    and standing.sides[0] is :players(first)
+    and standing.sides[1] is :players(second)
+    and nobody_is_on_court(today, first + second)
+    and everyone_has_rested(today, first + second)
 }
