@@ -40,21 +40,47 @@ pub data Standing { id: Name, sides: [Side; 2], players: List<Name>, phase: Phas
 pub data Day { matches: List<Standing>, courts: List<Name>, board: Scoreboard, call_count: Size }
 
 pub fn Day.new(play: Order, calls: [Call], board: Scoreboard) -> Day {
+  claim identical(result.board, board) and result.call_count == calls.size
+  claim result.courts == play.courts and result.matches.size == play.matches.size
+  claim every at, fixture in play.matches {
+    describes(result.matches[at], fixture, play, calls, board)
+  }
+
   var matches = List<Standing>()
-  for fixture in play.matches {
-    own_calls = calls.filter(call => call.match_id == fixture.id)
-    sides = [0, 1].map(at => settle(fixture.sides[at], matches, own_calls.last()?.sides[at]))
+  for rank, fixture in play.matches {
+    invariant matches.size == rank
+    invariant every at in 0..rank { describes(matches[at], play.matches[at], play, calls, board) }
+
+    latest = calls.last_where(call => call.match_id == fixture.id)
+    first = settle(fixture.sides[0], matches, latest?.sides[0])
+    second = settle(fixture.sides[1], matches, latest?.sides[1])
     matches.push(Standing {
       id: fixture.id,
-      sides: [sides[0], sides[1]],
-      players: sides.flat_map(side => known_players(side))
-        + own_calls.flat_map(call => call.players()),
+      sides: [first, second],
+      players: known_players(first) + known_players(second) + called_players(fixture.id, calls),
       phase: phase_of(fixture.id, calls, board),
       rest: rest_after(fixture, play),
     })
   }
 
   Day { matches, courts: play.courts, board, call_count: calls.size }
+}
+
+pub spec fn describes(
+  standing: Standing,
+  fixture: Fixture,
+  play: Order,
+  calls: [Call],
+  board: Scoreboard,
+) -> Bool {
+  standing.id == fixture.id
+    and standing.phase == phase_of(fixture.id, calls, board)
+    and standing.rest == rest_after(fixture, play)
+    and every call in calls {
+      if call.match_id == fixture.id {
+        every player in call.sides[0] + call.sides[1] { standing.players.has(player) }
+      }
+    }
 }
 
 pub fn Day.is_over(self) -> Bool { @matches.all(standing => standing.phase is :finished(_)) }
@@ -85,6 +111,21 @@ fn known_players(side: Side) -> List<Name> {
     :players(players) => players
     :winner_of(_) => []
   }
+}
+
+fn called_players(id: Name, calls: [Call]) -> List<Name> {
+  claim every call in calls {
+    if call.match_id == id {
+      every player in call.sides[0] + call.sides[1] { result.has(player) }
+    }
+  }
+
+  var players = List<Name>()
+  for call in calls {
+    if call.match_id == id { players.extend(call.players()) }
+  }
+
+  players
 }
 
 fn rest_after(fixture: Fixture, play: Order) -> Duration {

@@ -18,6 +18,10 @@ pub fn next_call(today: Day) -> Call? {
   claim if result is some(call) { nobody_is_on_court(today, call.sides[0] + call.sides[1]) }
   claim if result is some(call) { everyone_has_rested(today, call.sides[0] + call.sides[1]) }
   claim if result is some(call) { is_open_and_empty(today, call.court) }
+  claim if result is some(call) {
+    today.board.courts.get(call.court)?.stoppages == call.stoppages
+  }
+
   claim if result is some(call) { call.number == today.call_count + 1 }
   claim if result is some(call) and call.purpose is :start { nothing_is_suspended(today) }
   claim if result is some(call) {
@@ -44,6 +48,7 @@ pub fn verdict(today: Day, standing: Standing) -> Verdict {
       and everyone_has_rested(today, call.sides[0] + call.sides[1])
       and is_open_and_empty(today, call.court)
       and is_call_for(call, standing)
+      and today.board.courts.get(call.court)?.stoppages == call.stoppages
       and call.number == today.call_count + 1
       and (call.purpose is :resume or nothing_is_suspended(today))
   }

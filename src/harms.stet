@@ -1,0 +1,83 @@
+// What must never happen to a player. These claims speak only of the order of play, the calls that
+// were announced and the scoreboard, so they also cover how a Day is worked out from those.
+import ./day { Call, Day, Scoreboard }
+import ./order { Fixture, Order }
+import ./schedule { next_call }
+
+// Someone who has been called isn't called to another match until the first has a result, and they
+// have rested. The exception is to resume a match while that other one is suspended too.
+pub proof fn players_are_left_in_peace(
+  play: Order,
+  calls: [Call],
+  board: Scoreboard,
+  rank: Size,
+  at: Size,
+) {
+  require rank < play.matches.size, at < calls.size
+  require calls[at].match_id == play.matches[rank].id
+
+  claim if next_call(Day(play, calls, board)) is some(next) and share_a_player(next, calls[at]) {
+    if board.results.get(calls[at].match_id) is some(outcome) {
+      outcome.is_walkover or board.as_of >= outcome.ended_at + rest(play, play.matches[rank])
+    } else {
+      next.purpose is :resume and is_interrupted(calls[at].match_id, calls, board)
+    }
+  }
+}
+
+pub proof fn no_match_is_called_twice(play: Order, calls: [Call], board: Scoreboard) {
+  claim if next_call(Day(play, calls, board)) is some(next) {
+    not board.results.has(next.match_id) and match next.purpose {
+      :start => every earlier in calls { earlier.match_id != next.match_id }
+      :resume => is_interrupted(next.match_id, calls, board)
+    }
+  }
+}
+
+// So it takes a new stoppage to earn a match another call.
+pub proof fn a_call_ends_the_interruption(play: Order, calls: [Call], board: Scoreboard) {
+  claim if next_call(Day(play, calls, board)) is some(next) { not was_stopped_since(next, board) }
+}
+
+// An unfinished match keeps its court, or if it has been interrupted, goes before any new match.
+pub proof fn unfinished_matches_come_first(
+  play: Order,
+  calls: [Call],
+  board: Scoreboard,
+  rank: Size,
+) {
+  require rank < play.matches.size, not board.results.has(play.matches[rank].id)
+
+  claim if next_call(Day(play, calls, board)) is some(next)
+      and latest(play.matches[rank].id, calls) is some(call) {
+    if is_interrupted(call.match_id, calls, board) {
+      next.purpose is :resume
+    } else {
+      next.court != call.court
+    }
+  }
+}
+
+spec fn share_a_player(one: Call, other: Call) -> Bool {
+  any player in one.sides[0] + one.sides[1] { (other.sides[0] + other.sides[1]).has(player) }
+}
+
+spec fn rest(play: Order, fixture: Fixture) -> Duration {
+  1m
+    * if fixture.kind is :singles {
+      play.rest_minutes.after_singles
+    } else {
+      play.rest_minutes.after_doubles
+    }
+}
+
+spec fn latest(id: Text, calls: [Call]) -> Call? { calls.last_where(call => call.match_id == id) }
+
+spec fn is_interrupted(id: Text, calls: [Call], board: Scoreboard) -> Bool {
+  latest(id, calls) is some(call) and was_stopped_since(call, board)
+}
+
+spec fn was_stopped_since(call: Call, board: Scoreboard) -> Bool {
+  court = board.courts.get(call.court) else return true
+  not court.is_open or court.stoppages != call.stoppages
+}
