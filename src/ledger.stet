@@ -5,11 +5,15 @@ import ./order { Order }
 
 // The unconfirmed calls are attempts at the next number, so at most one of them can be announced.
 pub type Ledger { pub readonly announced: List<Call>, pub readonly unconfirmed: List<Call> }
+  claim every at, call in @announced { call.number == at + 1 }
+  claim every call in @unconfirmed { call.number == @announced.size + 1 }
 
 pub fn Ledger.new() -> Ledger { Ledger { announced: [], unconfirmed: [] } }
 
 pub fn Ledger.note_attempt(edit self, call: Call) {
   require call.number == @announced.size + 1
+  claim @announced == old @announced
+  claim @unconfirmed.has(call) and every earlier in old @unconfirmed { @unconfirmed.has(earlier) }
 
   @unconfirmed.push_unique(call)
 }
@@ -17,6 +21,9 @@ pub fn Ledger.note_attempt(edit self, call: Call) {
 // Adds the call that the announcer says came next. One that doesn't fit the order of play can't be
 // passed over, since its players may be on court.
 pub fn Ledger.record(edit self, call: Call, play: Order) {
+  // An attempt is forgotten only once it's known which call has its number.
+  claim if succeeds { @announced == old @announced + [call] } else { identical(self, old self) }
+
   expected = @announced.size + 1
   if call.number != expected { fail Misfit.out_of_turn(call.number, expected) }
   if not play.matches.any(fixture => fixture.id == call.match_id) {

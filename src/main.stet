@@ -12,6 +12,7 @@ import ./day { Call }
 import ./narrator { Narrator }
 import ./order { Order }
 import ./report
+import ./schedule
 import ./services { Services }
 import ./watch { Watch }
 import ./worker
@@ -31,6 +32,10 @@ type Interval = Duration where it > 0s, "must be more than 0s"
 
 Command is cli.Cli
 Pace is cli.Cli
+
+// Nothing is sent to the announcer but the call that the rules have just chosen.
+claim before Services.announce(_, _, call) { last schedule.next_call returned due and due == call }
+claim never uses network except [Services.announce, Services.calls_after, Services.scoreboard]
 
 type Failure = unconfirmed_call | bad_input(Text) | no_answer(Text)
 

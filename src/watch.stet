@@ -47,6 +47,9 @@ pub fn Watch.refresh(edit self) -> List<Trouble> {
 }
 
 pub fn Watch.announce(edit self, call: Call) {
+  claim if fails { @ledger.unconfirmed.has(call) }
+  claim if succeeds { @ledger.announced.size == call.number }
+
   @ledger.note_attempt(call)
   @ledger.record(@services.announce(@play.day, call), @play) catch e {
     fail Trouble { service: :announcer, reason: "{call.match_id}'s call is unconfirmed: {e}" }
