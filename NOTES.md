@@ -13,3 +13,13 @@
 5. No match is called twice, whatever is retried or restarted. Only a stoppage earns it another call.
 6. The same events always produce the same calls: the highest-ranked match that's ready goes first.
 7. When the worker stops, the referee is told of every call that may or may not have been announced.
+
+## Other rules
+- Every match has to go on court by the worker's call. One that's started by hand is unknown to the worker until it has a result, which then earns its players their rest.
+- Rest doesn't carry over from another day's order of play. Results for matches that aren't in the file are ignored.
+- A suspended match needs no rest before it resumes.
+- Calls go out one at a time, so one that the announcer keeps refusing holds up those behind it.
+- If a feeder's result is corrected after the next match was called, there's no new call. Both the old winner and the new one count as being in that match.
+- Nobody is called while the scoreboard lacks one of the file's courts, or while the announcer's list names a match or a court that the file doesn't have. So a court that has been used is taken out of play by closing it on the scoreboard.
+- A scoreboard whose `as_of` is before the last one's is ignored. If the scoring service's clock is put back a long way, start the worker again.
+- A file is refused if it has an unknown field, no court, a repeated court or match, a feeder of the other kind, someone who could have two places in one match, or two players whose names differ only in case or spacing.
