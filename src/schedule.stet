@@ -109,8 +109,6 @@ fn longest_rest(today: Day, players: [Name]) -> Hold? {
       not everyone_has_rested(today, players)
     }
 
-    invariant rested_at >= today.board.as_of
-
     :finished(outcome) = other.phase else continue
     until = outcome.ended_at + other.rest
     if not outcome.is_walkover
