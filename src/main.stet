@@ -69,7 +69,7 @@ fn status(take view: Watch, local: Zone) {
 fn run(take view: Watch, local: Zone, poll: Duration) {
   var voice = Narrator(local)
 
-  // The report is made inside, where another signal or a closed pipe can't cut it off.
+  // The report is made inside, where a repeated SIGTERM or a closed pipe can't cut it off.
   _ = sockets.until_signal([:int, :term, :hup], 5s, () => {
     ending = worker.run(edit view, edit voice, poll)
     sign_off(ending, view.ledger.unconfirmed)

@@ -37,6 +37,9 @@ pub fn Watch.today(self) -> Day? {
 // Asks both services, and returns what went wrong. The scoreboard is read second, so that it's
 // never older than a call that it's compared with.
 pub fn Watch.refresh(edit self) -> List<Trouble> {
+  claim @ledger.announced.size > old @ledger.announced.size
+    or @ledger.unconfirmed == old @ledger.unconfirmed
+
   var troubles = List<Trouble>()
   @read_calls() catch e {
     troubles.push(Trouble { service: :announcer, reason: "{e}" })
