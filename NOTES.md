@@ -4,6 +4,7 @@
 - May a match overtake a higher-ranked one that isn't ready? Here it may, so that no court stands idle. That holds even if the two share a player, whose higher-ranked match then waits longer.
 - May a suspended match change courts? Here it does, if its own is still closed and another is free. Otherwise one wet court would hold up every new match.
 - Does rest depend on the last match or on the next? Here it depends on the last: one period after singles, and one after doubles.
+- What if a court's count of stoppages falls, which the scoring service shouldn't allow? Here that isn't a stoppage, and the day goes on. But unless the count is put back, the next shower only returns it to the call's. Once that court reopens, its match then counts as playing, gets no call back and holds up no new match. So the referee is warned, on that match's line.
 
 ## Rules that must always hold
 1. Nobody is called while they're on another court.

@@ -90,11 +90,11 @@ pub fn Call.players(self) -> List<Name> { @sides[0] + @sides[1] }
 fn phase_of(id: Name, calls: [Call], board: Scoreboard) -> Phase {
   if board.results.get(id) is some(outcome) { return :finished(outcome) }
   latest = calls.last_where(call => call.match_id == id) else return :uncalled
-  if board.courts.get(latest.court) == Court { is_open: true, stoppages: latest.stoppages } {
-    :playing(latest)
-  } else {
-    :suspended(latest)
-  }
+
+  // A count that has fallen was corrected or reset, which doesn't stop play.
+  is_stopped = board.courts.get(latest.court) is some(court)
+    and (not court.is_open or court.stoppages > latest.stoppages)
+  if is_stopped { :suspended(latest) } else { :playing(latest) }
 }
 
 // Fills a place with its feeder's winner. If that result has been withdrawn since the match was

@@ -28,6 +28,21 @@ test "a match is called, suspended, resumed and finished" {
   expect Day(ladder(), [start, resume], board).matches[0].phase is :finished(_)
 }
 
+test "a match is suspended by a closed court or a higher count, and by nothing else" {
+  call = Call { ..first_call("M1", "A", "Ann", "Bea"), stoppages: 1 }
+  (is_open, stoppages, phase) = each(
+    (true, 0, Phase.playing(call)),
+    (true, 1, Phase.playing(call)),
+    (true, 2, Phase.suspended(call)),
+    (false, 0, Phase.suspended(call)),
+    (false, 1, Phase.suspended(call)),
+    (false, 2, Phase.suspended(call)),
+  )
+  var board = dry_board(ladder())
+  board.courts["A"] = Court { is_open, stoppages }
+  expect Day(ladder(), [call], board).matches[0].phase == phase
+}
+
 test "winners move up through the draw, until the day is over" {
   var board = dry_board(ladder())
   finish(edit board, "M1", 2)

@@ -60,7 +60,7 @@ fn Club.announce(edit self, call: Call) {
 fn Club.latest_call(self, id: Str) -> Call? { @calls.last_where(call => call.match_id == id) }
 
 fn Club.was_rained_on(self, call: Call) -> Bool {
-  @board.courts.get(call.court)?.stoppages != call.stoppages
+  @board.courts.get(call.court) is some(court) and court.stoppages > call.stoppages
 }
 
 pub fn Club.heard(self) -> Text {
@@ -75,6 +75,10 @@ pub fn Club.finish(edit self, id: Str, winner: SideNumber, now: Moment) {
 pub fn Club.rain_on(edit self, court: Str) { samples.rain_on(edit @board, court) }
 
 pub fn Club.reopen(edit self, court: Str) { samples.reopen(edit @board, court) }
+
+pub fn Club.take_back_stoppage(edit self, court: Str) {
+  samples.take_back_stoppage(edit @board, court)
+}
 
 pub fn Club.add_call(edit self, call: Call) { @calls.push(call) }
 

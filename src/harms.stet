@@ -1,6 +1,6 @@
 // What must never happen to a player. These claims speak only of the order of play, the calls that
 // were announced and the scoreboard, so they also cover how a Day is worked out from those.
-import ./day { Call, Day, Scoreboard }
+import ./day { Call, Court, Day, Scoreboard }
 import ./order { Fixture, Order }
 import ./schedule { next_call }
 
@@ -36,7 +36,9 @@ pub proof fn no_match_is_called_twice(play: Order, calls: [Call], board: Scorebo
 
 // So it takes a new stoppage to earn a match another call.
 pub proof fn a_call_ends_the_interruption(play: Order, calls: [Call], board: Scoreboard) {
-  claim if next_call(Day(play, calls, board)) is some(next) { not was_stopped_since(next, board) }
+  claim if next_call(Day(play, calls, board)) is some(next) {
+    board.courts.get(next.court) == Court { is_open: true, stoppages: next.stoppages }
+  }
 }
 
 // An unfinished match keeps its court, or if it has been interrupted, goes before any new match.
@@ -77,7 +79,8 @@ spec fn is_interrupted(id: Text, calls: [Call], board: Scoreboard) -> Bool {
   latest(id, calls) is some(call) and was_stopped_since(call, board)
 }
 
+// It takes the scoreboard's word that the court is closed, or has been closed once more.
 spec fn was_stopped_since(call: Call, board: Scoreboard) -> Bool {
-  court = board.courts.get(call.court) else return true
-  not court.is_open or court.stoppages != call.stoppages
+  court = board.courts.get(call.court) else return false
+  not court.is_open or court.stoppages > call.stoppages
 }

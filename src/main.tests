@@ -169,6 +169,25 @@ test "a shower that falls between two polls still earns a call back" {
   })
 }
 
+test "a count of stoppages that falls earns no call, and holds nobody up" {
+  at_the_club(() => {
+    Peers.rain_on("Centre")
+    Peers.reopen("Centre")
+    runner = start_command("run day.json --poll 10m")
+    wait(1m)
+    Peers.take_back_stoppage("Centre")
+    Peers.rain_on("Court 2")
+    Peers.reopen("Court 2")
+    wait(10m)
+    expect Peers.heard() == "start SF1 on Centre, start SF2 on Court 2, resume SF2 on Court 2"
+    expect runner.stdout()
+      .lines()
+      .has(
+        "09:10 SF1: called to Centre (Ann v Bea); the court's count of stoppages has fallen, so a shower may be missed"
+      )
+  })
+}
+
 test "nobody is called while a service fails, and the referee is told once" {
   (peer, title) = each(("scoring", "the scoring service"), ("announcer", "the announcer"))
   fault = each(PeerResponse.stall, :down, :drop, :status(500), :status(401))

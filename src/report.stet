@@ -12,7 +12,7 @@ pub fn court_line(today: Day, court: Name) -> Text {
 pub fn match_line(today: Day, standing: Standing, local: Zone) -> Text {
   state = match standing.phase {
     :uncalled => wait_text(today, standing, local)
-    :playing(latest) => call_text(latest)
+    :playing(latest) => call_text(latest) + count_warning(today, latest)
     :suspended(latest) => "suspended on {latest.court}, {wait_text(today, standing, local)}"
     :finished(outcome) => {
       winner = side_text(standing.sides[outcome.winner - 1])
@@ -34,6 +34,17 @@ fn call_text(call: Call) -> Text {
   }
 
   "{verb} {call.court} ({call.sides[0].join("/")} v {call.sides[1].join("/")})"
+}
+
+// The next shower would only bring the count back to the call's, which looks like no rain at all.
+fn count_warning(today: Day, call: Call) -> Str {
+  has_fallen =
+    today.board.courts.get(call.court) is some(court) and court.stoppages < call.stoppages
+  if has_fallen {
+    "; the court's count of stoppages has fallen, so a shower may be missed"
+  } else {
+    ""
+  }
 }
 
 pub fn clock_text(moment: Moment, local: Zone) -> Text {

@@ -50,6 +50,12 @@ pub fn reopen(edit board: Scoreboard, name: Str) {
   court.is_open = true
 }
 
+// The scorer takes back a stoppage, as if it had been entered by mistake.
+pub fn take_back_stoppage(edit board: Scoreboard, name: Str) {
+  edit court = board.courts.get(Name(name)) else panic("no such court")
+  court.stoppages -= 1
+}
+
 // The day's first call, in singles.
 pub fn first_call(id: Str, court: Str, first: Str, second: Str) -> Call {
   Call {
