@@ -206,6 +206,47 @@ test "nobody is called while a service fails, and the referee is told once" {
   })
 }
 
+// The last good scoreboard shows a match that's ready, since its call was refused.
+test "nobody is called on old news, when a service fails after it has answered" {
+  (peer, path) = each(("scoring", "/"), ("announcer", "/days/riverside-saturday/calls?"))
+  fault = each(
+    Behavior { response: :stall },
+    Behavior { response: :drop },
+    Behavior { response: :status(500) },
+    Behavior { body: "<html>" },
+  )
+  at_the_club(() => {
+    set_announcing(Behavior { response: :status(500) })
+    _ = start_command("run day.json")
+    wait(2s)
+    set_announcing(Behavior {})
+    set_peer_behavior(peer, Behavior { ..fault, path })
+    Peers.rain_on("Centre")
+    wait(1m)
+    expect Peers.heard() == ""
+
+    set_peer(peer, :ok)
+    wait(20s)
+    expect Peers.heard() == "start SF1 on Court 2"
+  })
+}
+
+// Against a scoreboard from during the rain, the other worker's call would look interrupted.
+test "a match that another worker calls back between the two reads isn't called again" {
+  at_the_club(() => {
+    start = first_call("SF1", "Centre", "Ann", "Bea")
+    Peers.add_call(start)
+    Peers.rain_on("Centre")
+    for peer in ["scoring", "announcer"] { set_peer(peer, :slow(2s)) }
+    _ = start_command("run day.json")
+    wait(3s)
+    Peers.reopen("Centre")
+    Peers.add_call(day.Call { ..start, number: 2, purpose: :resume, stoppages: 1 })
+    wait(1m)
+    expect Peers.heard() == "start SF1 on Centre, resume SF1 on Centre, start SF2 on Court 2"
+  })
+}
+
 test "a scoreboard from before the rain is ignored" {
   at_the_club(() => {
     dry = json.encode(day.Scoreboard { ..Peers.board, as_of: Clock.now() - 1m })
