@@ -23,6 +23,10 @@ pub fn Ledger.note_attempt(edit self, call: Call) {
 pub fn Ledger.record(edit self, call: Call, play: Order) {
   // An attempt is forgotten only once it's known which call has its number.
   claim if succeeds { @announced == old @announced + [call] } else { identical(self, old self) }
+  claim succeeds
+    == (call.number == old @announced.size + 1
+      and play.courts.has(call.court)
+      and any fixture in play.matches { fixture.id == call.match_id })
 
   expected = @announced.size + 1
   if call.number != expected { fail Misfit.out_of_turn(call.number, expected) }

@@ -9,6 +9,7 @@ import sockets
 import system
 import zone { Zone }
 import ./day { Call }
+import ./ledger { Ledger }
 import ./narrator { Narrator }
 import ./order { Order }
 import ./report
@@ -33,9 +34,16 @@ type Interval = Duration where it > 0s, "must be more than 0s"
 Command is cli.Cli
 Pace is cli.Cli
 
-// Nothing is sent to the announcer but the call that the rules have just chosen.
-claim before Services.announce(_, _, call) { last schedule.next_call returned due and due == call }
+// Nothing is sent to the announcer but the call that the rules have just chosen. That's always in a
+// round, whose own claims say what it was chosen from.
+claim before Services.announce(_, _, call) inside worker.round {
+  last schedule.next_call returned due and due == call
+}
+
 claim never uses network except [Services.announce, Services.calls_after, Services.scoreboard]
+
+// Only the announcer's replies go into the worker's copy of its list.
+claim never uses Ledger.record except [Watch.announce, Watch.read_calls]
 
 type Failure = unconfirmed_call | bad_input(Text) | no_answer(Text)
 

@@ -17,7 +17,7 @@ pub Trouble is Shown {
 }
 
 pub type Watch {
-  play: Order,
+  pub readonly play: Order,
   services: Services,
   pub readonly ledger: Ledger,
   has_read_calls: Bool = false,
@@ -39,6 +39,9 @@ pub fn Watch.today(self) -> Day? {
 pub fn Watch.refresh(edit self) -> List<Trouble> {
   claim @ledger.announced.size > old @ledger.announced.size
     or @ledger.unconfirmed == old @ledger.unconfirmed
+  claim result.is_empty() == not (Watch.read_calls failed _ or Watch.read_board failed _)
+  claim if result.is_empty() { @has_read_calls and has_caught_up(old @ledger, @ledger) }
+  claim if result.is_empty() { is_latest_reply(@board) }
 
   var troubles = List<Trouble>()
   @read_calls() catch e {
@@ -53,6 +56,13 @@ pub fn Watch.announce(edit self, call: Call) {
   claim if fails { @ledger.unconfirmed.has(call) }
   claim if succeeds { @ledger.announced.size == call.number }
 
+  // The call that stands is the one that the announcer kept, which may not be this one.
+  claim if succeeds {
+    last Services.announce returned kept and @ledger.announced == old @ledger.announced + [kept]
+  } else {
+    @ledger.announced == old @ledger.announced
+  }
+
   @ledger.note_attempt(call)
   @ledger.record(@services.announce(@play.day, call), @play) catch e {
     fail Trouble { service: :announcer, reason: "{call.match_id}'s call is unconfirmed: {e}" }
@@ -60,6 +70,14 @@ pub fn Watch.announce(edit self, call: Call) {
 }
 
 fn Watch.read_calls(edit self) {
+  claim if succeeds { @has_read_calls and has_caught_up(old @ledger, @ledger) }
+
+  // Even a list that's refused partway adds only the calls that it began with.
+  claim (Services.calls_after failed _ and @ledger.announced == old @ledger.announced)
+    or (last Services.calls_after returned news
+      and @ledger.announced.is_prefix_of(old @ledger.announced + news))
+  claim succeeds or Services.calls_after failed _ or Ledger.record failed _
+
   for call in @services.calls_after(@play.day, @ledger.announced.size) {
     @ledger.record(call, @play)
   }
@@ -68,6 +86,13 @@ fn Watch.read_calls(edit self) {
 }
 
 fn Watch.read_board(edit self) {
+  // A scoreboard is accepted just if it lists every court, and is no older than the last one.
+  claim succeeds
+    == (last Services.scoreboard returned board
+      and (every court in @play.courts { board.courts.has(court) })
+      and if old @board is some(known) { known.as_of <= board.as_of })
+  claim if succeeds { is_latest_reply(@board) } else { identical(self, old self) }
+
   board = @services.scoreboard(@play.day)
   if @play.courts.first_where(court => not board.courts.has(court)) is some(court) {
     fail BadBoard.lacks_court(court)
@@ -76,6 +101,17 @@ fn Watch.read_board(edit self) {
   // An old scoreboard could show a dry court after the rain has been seen.
   if @board is some(known) and board.as_of < known.as_of { fail BadBoard.stale }
   @board = board
+}
+
+// The announcer was asked for the calls after those that were known, and all of those were added.
+spec fn has_caught_up(earlier: Ledger, later: Ledger) -> Bool {
+  last Services.calls_after(_, _, known) returned news
+    and known == earlier.announced.size
+    and later.announced == earlier.announced + news
+}
+
+spec fn is_latest_reply(board: Scoreboard?) -> Bool {
+  last Services.scoreboard returned given and board is some(kept) and identical(kept, given)
 }
 
 type BadBoard = lacks_court(Text) | stale

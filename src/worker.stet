@@ -1,8 +1,10 @@
 // The worker's loop. A round looks at both services and then makes at most one call, so each call
 // and each retry is decided on fresh facts, and calls are announced in order.
 import tasks
+import ./day { Day }
 import ./narrator { Narrator }
 import ./schedule
+import ./services { Services }
 import ./watch { Trouble, Watch }
 
 type Next = carry_on | pause | finish
@@ -12,12 +14,7 @@ pub type Ending = day_over | stopped
 // Returns when every match has a result, or when it's canceled.
 pub fn run(edit view: Watch, edit voice: Narrator, poll: Duration) -> Ending {
   while not tasks.is_canceled() {
-    var troubles = view.refresh()
-    next = act(edit view, edit voice, edit troubles)
-
-    // A request that was canceled says nothing about its service.
-    if not tasks.is_canceled() { voice.warn(troubles) }
-    match next {
+    match round(edit view, edit voice) {
       :carry_on => {}
       :pause => _ = tasks.sleep(poll)
       :finish => return :day_over
@@ -25,6 +22,44 @@ pub fn run(edit view: Watch, edit voice: Narrator, poll: Duration) -> Ending {
   }
 
   :stopped
+}
+
+fn round(edit view: Watch, edit voice: Narrator) -> Next {
+  // The day is worked out from this round's replies, and what's sent is the rules' choice for it.
+  claim before Services.announce(_, _, call) {
+    last Services.calls_after(_, _, known) returned news
+      and known == (old view).ledger.announced.size
+      and last Services.scoreboard returned given
+      and last Day.new(play, calls, board) returned today
+      and play == (old view).play
+      and calls == (old view).ledger.announced + news
+      and identical(board, given)
+      and schedule.next_call(today) == call
+  }
+
+  // The scoreboard was asked for once the calls had come, so it's no older than any of them.
+  claim before Services.announce(_, _, _) {
+    after Services.calls_after returned _ { Services.scoreboard returned _ }
+  }
+
+  claim Services.announce.calls.size <= 1
+
+  // A call that's due is sent, unless a read failed.
+  claim Services.announce called
+    or Watch.read_calls failed _
+    or Watch.read_board failed _
+    or (last Day.new(_, calls, board) returned today
+      and calls == view.ledger.announced
+      and last Services.scoreboard returned given
+      and identical(board, given)
+      and schedule.next_call(today) is none)
+
+  var troubles = view.refresh()
+  next = act(edit view, edit voice, edit troubles)
+
+  // A request that was canceled says nothing about its service.
+  if not tasks.is_canceled() { voice.warn(troubles) }
+  next
 }
 
 fn act(edit view: Watch, edit voice: Narrator, edit troubles: List<Trouble>) -> Next {
