@@ -2,6 +2,7 @@
 // announced and the scoreboard, so the worker has nothing of its own to save or to lose.
 import json { Json }
 import ./order { Fixture, Name, Order, Side }
+import ./places { place }
 
 pub type Purpose = start | resume
 
@@ -46,10 +47,13 @@ pub fn Day.new(play: Order, calls: [Call], board: Scoreboard) -> Day {
     describes(result.matches[at], fixture, play, calls, board)
   }
 
+  claim every at, standing in result.matches { is_filled(standing, at, play, calls, board) }
+
   var matches = List<Standing>()
   for rank, fixture in play.matches {
     invariant matches.size == rank
     invariant every at in 0..rank { describes(matches[at], play.matches[at], play, calls, board) }
+    invariant every at in 0..rank { is_filled(matches[at], at, play, calls, board) }
 
     latest = calls.last_where(call => call.match_id == fixture.id)
     first = settle(fixture.sides[0], matches, latest?.sides[0])
@@ -81,6 +85,21 @@ pub spec fn describes(
         every player in call.sides[0] + call.sides[1] { standing.players.has(player) }
       }
     }
+}
+
+pub spec fn is_filled(
+  standing: Standing,
+  rank: Int,
+  play: Order,
+  calls: [Call],
+  board: Scoreboard,
+) -> Bool {
+  named(standing.sides[0]) == place(play, calls, board, rank, 0)
+    and named(standing.sides[1]) == place(play, calls, board, rank, 1)
+}
+
+pub spec fn named(side: Side) -> List<Name>? {
+  if side is :players(players) { players } else { none }
 }
 
 pub fn Day.is_over(self) -> Bool { @matches.all(standing => standing.phase is :finished(_)) }

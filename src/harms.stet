@@ -2,6 +2,7 @@
 // were announced and the scoreboard, so they also cover how a Day is worked out from those.
 import ./day { Call, Court, Day, Scoreboard }
 import ./order { Fixture, Order }
+import ./places { place }
 import ./schedule { next_call }
 
 // Someone who has been called isn't called to another match until the first has a result, and they
@@ -21,6 +22,20 @@ pub proof fn players_are_left_in_peace(
       outcome.is_walkover or board.as_of >= outcome.ended_at + rest(play, play.matches[rank])
     } else {
       next.purpose is :resume and is_interrupted(calls[at].match_id, calls, board)
+    }
+  }
+}
+
+// A call names those who have the match's places, and nobody else.
+pub proof fn the_right_players_are_called(play: Order, calls: [Call], board: Scoreboard) {
+  claim if next_call(Day(play, calls, board)) is some(next) {
+    any rank, fixture in play.matches {
+      fixture.id == next.match_id
+        and place(play, calls, board, rank, 0) == next.sides[0]
+        and place(play, calls, board, rank, 1) == next.sides[1]
+        and every side in fixture.sides {
+          if next.purpose is :start and side is :winner_of(feeder) { board.results.has(feeder) }
+        }
     }
   }
 }
