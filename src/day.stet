@@ -2,7 +2,7 @@
 // announced and the scoreboard, so the worker has nothing of its own to save or to lose.
 import json { Json }
 import ./order { Fixture, Name, Order, Side }
-import ./places { place }
+import ./places { is_in, place }
 
 pub type Purpose = start | resume
 
@@ -96,6 +96,9 @@ pub spec fn is_filled(
 ) -> Bool {
   named(standing.sides[0]) == place(play, calls, board, rank, 0)
     and named(standing.sides[1]) == place(play, calls, board, rank, 1)
+    and every player: Name {
+      standing.players.has(player) == is_in(player, rank, play, calls, board)
+    }
 }
 
 pub spec fn named(side: Side) -> List<Name>? {
@@ -136,6 +139,12 @@ fn called_players(id: Name, calls: [Call]) -> List<Name> {
   claim every call in calls {
     if call.match_id == id {
       every player in call.sides[0] + call.sides[1] { result.has(player) }
+    }
+  }
+
+  claim every player in result {
+    any call in calls {
+      call.match_id == id and (call.sides[0] + call.sides[1]).has(player)
     }
   }
 

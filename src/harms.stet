@@ -1,8 +1,8 @@
 // What must never happen to a player. These claims speak only of the order of play, the calls that
 // were announced and the scoreboard, so they also cover how a Day is worked out from those.
 import ./day { Call, Court, Day, Scoreboard }
-import ./order { Fixture, Order }
-import ./places { place }
+import ./order { Fixture, Name, Order }
+import ./places { is_in, place }
 import ./schedule { next_call }
 
 // Someone who has been called isn't called to another match until the first has a result, and they
@@ -22,6 +22,28 @@ pub proof fn players_are_left_in_peace(
       outcome.is_walkover or board.as_of >= outcome.ended_at + rest(play, play.matches[rank])
     } else {
       next.purpose is :resume and is_interrupted(calls[at].match_id, calls, board)
+    }
+  }
+}
+
+// The same goes for anyone who has a place in a match but wasn't called to it, because it was
+// started by hand or its feeder's result was corrected.
+pub proof fn a_place_counts_without_a_call(
+  play: Order,
+  calls: [Call],
+  board: Scoreboard,
+  rank: Size,
+  player: Name,
+) {
+  require rank < play.matches.size, is_in(player, rank, play, calls, board)
+
+  claim if next_call(Day(play, calls, board)) is some(next)
+      and (next.sides[0] + next.sides[1]).has(player) {
+    fixture = play.matches[rank]
+    if board.results.get(fixture.id) is some(outcome) {
+      outcome.is_walkover or board.as_of >= outcome.ended_at + rest(play, fixture)
+    } else {
+      latest(fixture.id, calls) is none or is_interrupted(fixture.id, calls, board)
     }
   }
 }

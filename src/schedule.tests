@@ -72,6 +72,19 @@ test "a match waits for the player whose rest ends last, and a walkover earns no
   expect venue.verdict_at(3) == :held(:resting("Ann", at_minute(60)))
 }
 
+test "a match that was started by hand earns its players their rest" {
+  var venue = Venue(
+    ["A"],
+    [singles("M1", "Ann", "Bea"), singles("M2", ">M1", "Cat"), singles("M3", "Dee", "Ann")],
+  )
+  finish(edit venue.board, "M1", 1, is_walkover: true)
+  finish(edit venue.board, "M2", each(1, 2))
+  expect venue.verdict_at(2) == :held(:resting("Ann", at_minute(60)))
+
+  venue.board.as_of = at_minute(60)
+  expect venue.call_all() == "start M3 on A"
+}
+
 test "results that arrive together give the same calls in either order" {
   var venue = Venue(["A", "B"], three_singles() + [singles("M4", "Gil", "Hal")])
   _ = venue.call_all()
