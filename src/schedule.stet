@@ -35,6 +35,21 @@ pub fn next_call(today: Day) -> Call? {
     }
   }
 
+  // Nor is a suspended match that could resume.
+  claim every rank, standing in today.matches {
+    if could_resume(today, standing) {
+      result is some(call)
+        and call.purpose is :resume
+        and any at in 0..=rank { today.matches[at].id == call.match_id }
+    }
+  }
+
+  claim if result is some(call) {
+    any standing in today.matches {
+      is_call_for(call, standing) and is_best_court(today, standing, call.court)
+    }
+  }
+
   for standing in today.matches {
     if verdict(today, standing) is :ready(call) { return call }
   }
@@ -53,7 +68,8 @@ pub fn verdict(today: Day, standing: Standing) -> Verdict {
       and (call.purpose is :resume or nothing_is_suspended(today))
   }
 
-  claim if could_start(today, standing) { result is :ready(_) }
+  claim if result is :ready(call) { is_best_court(today, standing, call.court) }
+  claim if could_start(today, standing) or could_resume(today, standing) { result is :ready(_) }
 
   if standing.phase is :playing(_) | :finished(_) { return :settled }
   first = match standing.sides[0] {
@@ -190,4 +206,31 @@ spec fn could_start(today: Day, standing: Standing) -> Bool {
     and standing.sides[1] is :players(second)
     and nobody_is_on_court(today, first + second)
     and everyone_has_rested(today, first + second)
+}
+
+spec fn could_resume(today: Day, standing: Standing) -> Bool {
+  standing.phase is :suspended(latest)
+    and (is_open_and_empty(today, latest.court)
+      or any court in today.courts { is_spare(today, court) })
+    and standing.sides[0] is :players(first)
+    and standing.sides[1] is :players(second)
+    and nobody_is_on_court(today, first + second)
+    and everyone_has_rested(today, first + second)
+}
+
+// A suspended match's own court if it can have that, and otherwise the first that's spare.
+spec fn is_best_court(today: Day, standing: Standing, court: Name) -> Bool {
+  if standing.phase is :suspended(latest) and is_open_and_empty(today, latest.court) {
+    return court == latest.court
+  }
+
+  is_spare(today, court) and any at, listed in today.courts {
+    listed == court and every earlier in 0..at { not is_spare(today, today.courts[earlier]) }
+  }
+}
+
+spec fn is_spare(today: Day, court: Name) -> Bool {
+  is_open_and_empty(today, court) and every other in today.matches {
+    if other.phase is :suspended(latest) { latest.court != court }
+  }
 }
