@@ -56,7 +56,28 @@ pub Mistake is Shown {
   }
 }
 
+// What the rules take for granted: there's a court, an id names one match, and a feeder is listed
+// before the match that waits on it.
+pub spec fn is_playable(order: Order) -> Bool {
+  not order.courts.is_empty() and is_draw(order.matches)
+}
+
+pub spec fn is_draw(matches: [Fixture]) -> Bool {
+  every rank, fixture in matches {
+    (every at in 0..rank { matches[at].id != fixture.id }) and every side in fixture.sides {
+      match side {
+        :players(players) => players.size == fixture.kind.players_per_side
+        :winner_of(feeder) => any at in 0..rank {
+          matches[at].id == feeder and matches[at].kind == fixture.kind
+        }
+      }
+    }
+  }
+}
+
 pub fn parse(source: [u8]) -> Order {
+  claim if succeeds { is_playable(result) }
+
   order = json.decode_strict<Order>(source)
   check_courts(order.courts)
   check_spellings(order.matches)
@@ -90,8 +111,16 @@ fn check_spellings(matches: [Fixture]) {
 data Field { kind: Kind, players: Set<Name> }
 
 fn check_draw(matches: [Fixture]) {
+  claim if succeeds { is_draw(matches) }
+
   var fields = Map<Name, Field>()
-  for fixture in matches {
+  for rank, fixture in matches {
+    invariant is_draw(matches[..rank])
+    invariant every at in 0..rank { fields.has(matches[at].id) }
+    invariant every id, field in fields {
+      any at in 0..rank { matches[at].id == id and matches[at].kind == field.kind }
+    }
+
     if fields.has(fixture.id) { fail Mistake.repeated_match(fixture.id) }
     var players = Set<Name>()
     for side in fixture.sides {

@@ -2,7 +2,7 @@
 // was known before.
 import ./day { Call, Day, Scoreboard }
 import ./ledger { Ledger }
-import ./order { Order }
+import ./order { Order, is_playable }
 import ./services { Services }
 
 pub table Service | title: Str {
@@ -23,8 +23,11 @@ pub type Watch {
   has_read_calls: Bool = false,
   board: Scoreboard? = none,
 }
+  claim is_playable(@play)
 
 pub fn Watch.new(play: Order, services: Services) -> Watch {
+  proved require is_playable(play)
+
   Watch { play, services, ledger: Ledger() }
 }
 
