@@ -41,13 +41,7 @@ pub data Standing { id: Name, sides: [Side; 2], players: List<Name>, phase: Phas
 pub data Day { matches: List<Standing>, courts: List<Name>, board: Scoreboard, call_count: Size }
 
 pub fn Day.new(play: Order, calls: [Call], board: Scoreboard) -> Day {
-  claim identical(result.board, board) and result.call_count == calls.size
-  claim result.courts == play.courts and result.matches.size == play.matches.size
-  claim every at, fixture in play.matches {
-    describes(result.matches[at], fixture, play, calls, board)
-  }
-
-  claim every at, standing in result.matches { is_filled(standing, at, play, calls, board) }
+  claim mirrors(result, play, calls, board)
 
   var matches = List<Standing>()
   for rank, fixture in play.matches {
@@ -70,7 +64,18 @@ pub fn Day.new(play: Order, calls: [Call], board: Scoreboard) -> Day {
   Day { matches, courts: play.courts, board, call_count: calls.size }
 }
 
-pub spec fn describes(
+pub spec fn mirrors(today: Day, play: Order, calls: [Call], board: Scoreboard) -> Bool {
+  identical(today.board, board)
+    and today.call_count == calls.size
+    and today.courts == play.courts
+    and today.matches.size == play.matches.size
+    and every at, fixture in play.matches {
+      describes(today.matches[at], fixture, play, calls, board)
+        and is_filled(today.matches[at], at, play, calls, board)
+    }
+}
+
+spec fn describes(
   standing: Standing,
   fixture: Fixture,
   play: Order,
@@ -87,7 +92,7 @@ pub spec fn describes(
     }
 }
 
-pub spec fn is_filled(
+spec fn is_filled(
   standing: Standing,
   rank: Int,
   play: Order,
@@ -101,7 +106,7 @@ pub spec fn is_filled(
     }
 }
 
-pub spec fn named(side: Side) -> List<Name>? {
+spec fn named(side: Side) -> List<Name>? {
   if side is :players(players) { players } else { none }
 }
 

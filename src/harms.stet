@@ -101,7 +101,7 @@ spec fn share_a_player(one: Call, other: Call) -> Bool {
   any player in one.sides[0] + one.sides[1] { (other.sides[0] + other.sides[1]).has(player) }
 }
 
-spec fn rest(play: Order, fixture: Fixture) -> Duration {
+pub spec fn rest(play: Order, fixture: Fixture) -> Duration {
   1m
     * if fixture.kind is :singles {
       play.rest_minutes.after_singles
@@ -110,9 +110,11 @@ spec fn rest(play: Order, fixture: Fixture) -> Duration {
     }
 }
 
-spec fn latest(id: Text, calls: [Call]) -> Call? { calls.last_where(call => call.match_id == id) }
+pub spec fn latest(id: Text, calls: [Call]) -> Call? {
+  calls.last_where(call => call.match_id == id)
+}
 
-spec fn is_interrupted(id: Text, calls: [Call], board: Scoreboard) -> Bool {
+pub spec fn is_interrupted(id: Text, calls: [Call], board: Scoreboard) -> Bool {
   latest(id, calls) is some(call) and was_stopped_since(call, board)
 }
 

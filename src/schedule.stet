@@ -159,7 +159,7 @@ fn is_kept(today: Day, court: Name) -> Bool {
 
 // ## The rules, as the claims state them
 
-spec fn nobody_is_on_court(today: Day, players: [Name]) -> Bool {
+pub spec fn nobody_is_on_court(today: Day, players: [Name]) -> Bool {
   every other in today.matches {
     if other.phase is :playing(_) {
       every player in players { not other.players.has(player) }
@@ -167,7 +167,7 @@ spec fn nobody_is_on_court(today: Day, players: [Name]) -> Bool {
   }
 }
 
-spec fn everyone_has_rested(today: Day, players: [Name]) -> Bool {
+pub spec fn everyone_has_rested(today: Day, players: [Name]) -> Bool {
   every other in today.matches {
     if other.phase is :finished(outcome) and not outcome.is_walkover {
       every player in players {
@@ -177,14 +177,14 @@ spec fn everyone_has_rested(today: Day, players: [Name]) -> Bool {
   }
 }
 
-spec fn is_open_and_empty(today: Day, court: Name) -> Bool {
+pub spec fn is_open_and_empty(today: Day, court: Name) -> Bool {
   (today.board.courts.get(court) is some(state) and state.is_open)
     and every other in today.matches {
       if other.phase is :playing(latest) { latest.court != court }
     }
 }
 
-spec fn nothing_is_suspended(today: Day) -> Bool {
+pub spec fn nothing_is_suspended(today: Day) -> Bool {
   every other in today.matches { other.phase is not :suspended(_) }
 }
 
@@ -198,7 +198,7 @@ spec fn is_call_for(call: Call, standing: Standing) -> Bool {
     }
 }
 
-spec fn could_start(today: Day, standing: Standing) -> Bool {
+pub spec fn could_start(today: Day, standing: Standing) -> Bool {
   standing.phase is :uncalled
     and nothing_is_suspended(today)
     and (any court in today.courts { is_open_and_empty(today, court) })
@@ -208,7 +208,7 @@ spec fn could_start(today: Day, standing: Standing) -> Bool {
     and everyone_has_rested(today, first + second)
 }
 
-spec fn could_resume(today: Day, standing: Standing) -> Bool {
+pub spec fn could_resume(today: Day, standing: Standing) -> Bool {
   standing.phase is :suspended(latest)
     and (is_open_and_empty(today, latest.court)
       or any court in today.courts { is_spare(today, court) })
@@ -229,7 +229,7 @@ spec fn is_best_court(today: Day, standing: Standing, court: Name) -> Bool {
   }
 }
 
-spec fn is_spare(today: Day, court: Name) -> Bool {
+pub spec fn is_spare(today: Day, court: Name) -> Bool {
   is_open_and_empty(today, court) and every other in today.matches {
     if other.phase is :suspended(latest) { latest.court != court }
   }

@@ -1,0 +1,157 @@
+// What must happen, since a worker that called nobody would do no harm. As in harms.stet, the
+// conditions speak only of the order of play, the calls that were announced and the scoreboard.
+// `mirrors` is what Day.new claims of the day that it works out from those.
+import ./day { Call, Day, Scoreboard, mirrors }
+import ./harms { is_interrupted, latest, rest }
+import ./order { Name, Order, is_playable }
+import ./places { is_in, place }
+import ./schedule {
+  could_resume, could_start, everyone_has_rested, is_open_and_empty, is_spare, next_call,
+  nobody_is_on_court, nothing_is_suspended,
+}
+
+pub proof fn a_new_match_gets_its_turn(
+  today: Day,
+  play: Order,
+  calls: [Call],
+  board: Scoreboard,
+  rank: Size,
+) {
+  require mirrors(today, play, calls, board)
+  require rank < play.matches.size, has_its_players(rank, play, calls, board)
+  require not board.results.has(play.matches[rank].id), latest(play.matches[rank].id, calls) is none
+  require every fixture in play.matches { not is_suspended(fixture.id, calls, board) }
+  require any court in play.courts { is_free(court, play, calls, board) }
+
+  claim next_call(today) is some(next)
+    and any at in 0..=rank { play.matches[at].id == next.match_id }
+
+  players_are_ready(today, rank, play, calls, board)
+  prove every court in play.courts {
+    if is_free(court, play, calls, board) { is_open_and_empty(today, court) }
+  }
+
+  prove nothing_is_suspended(today)
+  prove could_start(today, today.matches[rank])
+}
+
+// It can have its own court, or one that no suspended match is waiting for.
+pub proof fn a_suspended_match_gets_its_turn(
+  today: Day,
+  play: Order,
+  calls: [Call],
+  board: Scoreboard,
+  rank: Size,
+  court: Name,
+) {
+  require mirrors(today, play, calls, board)
+  require rank < play.matches.size, has_its_players(rank, play, calls, board)
+  require is_suspended(play.matches[rank].id, calls, board), is_free(court, play, calls, board)
+  require latest(play.matches[rank].id, calls)?.court == court
+    or (play.courts.has(court) and every other in play.matches {
+      if is_suspended(other.id, calls, board) { latest(other.id, calls)?.court != court }
+    })
+
+  claim next_call(today) is some(next)
+    and next.purpose is :resume
+    and any at in 0..=rank { play.matches[at].id == next.match_id }
+
+  players_are_ready(today, rank, play, calls, board)
+  prove is_open_and_empty(today, court)
+  prove latest(play.matches[rank].id, calls)?.court == court or is_spare(today, court)
+  prove could_resume(today, today.matches[rank])
+}
+
+// However the day has gone, matches never wait on each other for good. Once the courts are open and
+// empty and everyone has rested, something is called, until every match has a result.
+pub proof fn the_day_is_never_stuck(today: Day, play: Order, calls: [Call], board: Scoreboard) {
+  require mirrors(today, play, calls, board), is_playable(play)
+  require every call in calls { play.courts.has(call.court) }
+  require every court in play.courts { is_free(court, play, calls, board) }
+  require every fixture in play.matches {
+    if board.results.get(fixture.id) is some(outcome) {
+      board.as_of >= outcome.ended_at + rest(play, fixture)
+    }
+  }
+
+  claim (next_call(today) is none)
+    == every fixture in play.matches { board.results.has(fixture.id) }
+
+  prove every fixture in play.matches { not is_playing(fixture.id, calls, board) }
+  prove every player: Name { is_available(player, play, calls, board) }
+
+  if play.matches.find_where(fixture => is_suspended(fixture.id, calls, board)) is some(rank) {
+    if latest(play.matches[rank].id, calls) is some(call) {
+      prove place(play, calls, board, rank, 0) is not none
+        and place(play, calls, board, rank, 1) is not none
+      a_suspended_match_gets_its_turn(today, play, calls, board, rank, call.court)
+    }
+  } else if play.matches.find_where(fixture => not board.results.has(fixture.id)) is some(rank) {
+    places_are_filled(play, calls, board, rank, 0)
+    places_are_filled(play, calls, board, rank, 1)
+    prove is_free(play.courts[0], play, calls, board)
+    a_new_match_gets_its_turn(today, play, calls, board, rank)
+  }
+}
+
+// ## Steps towards those
+
+proof fn players_are_ready(today: Day, rank: Size, play: Order, calls: [Call], board: Scoreboard) {
+  require mirrors(today, play, calls, board)
+  require rank < play.matches.size, has_its_players(rank, play, calls, board)
+
+  claim today.matches[rank].sides[0] is :players(first)
+    and today.matches[rank].sides[1] is :players(second)
+    and nobody_is_on_court(today, first + second)
+    and everyone_has_rested(today, first + second)
+}
+
+proof fn places_are_filled(play: Order, calls: [Call], board: Scoreboard, rank: Size, side: Int) {
+  require is_playable(play), rank < play.matches.size, 0 <= side <= 1
+  require every at in 0..rank { board.results.has(play.matches[at].id) }
+  decreases rank
+
+  claim place(play, calls, board, rank, side) is not none
+
+  if play.matches[rank].sides[side] is :winner_of(feeder)
+      and board.results.get(feeder) is some(outcome)
+      and play.matches[..rank].find_where(earlier => earlier.id == feeder) is some(at) {
+    places_are_filled(play, calls, board, at, outcome.winner - 1)
+  }
+}
+
+// ## The terms that the claims use
+
+spec fn has_its_players(rank: Int, play: Order, calls: [Call], board: Scoreboard) -> Bool {
+  place(play, calls, board, rank, 0) is some(first)
+    and place(play, calls, board, rank, 1) is some(second)
+    and every player in first + second { is_available(player, play, calls, board) }
+}
+
+spec fn is_available(player: Name, play: Order, calls: [Call], board: Scoreboard) -> Bool {
+  every rank, fixture in play.matches {
+    if is_in(player, rank, play, calls, board) {
+      if board.results.get(fixture.id) is some(outcome) {
+        outcome.is_walkover or board.as_of >= outcome.ended_at + rest(play, fixture)
+      } else {
+        not is_playing(fixture.id, calls, board)
+      }
+    }
+  }
+}
+
+spec fn is_free(court: Name, play: Order, calls: [Call], board: Scoreboard) -> Bool {
+  board.courts.get(court)?.is_open == true and every fixture in play.matches {
+    if is_playing(fixture.id, calls, board) { latest(fixture.id, calls)?.court != court }
+  }
+}
+
+spec fn is_playing(id: Name, calls: [Call], board: Scoreboard) -> Bool {
+  not board.results.has(id)
+    and latest(id, calls) is not none
+    and not is_interrupted(id, calls, board)
+}
+
+spec fn is_suspended(id: Name, calls: [Call], board: Scoreboard) -> Bool {
+  not board.results.has(id) and is_interrupted(id, calls, board)
+}
