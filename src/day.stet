@@ -106,7 +106,7 @@ spec fn is_filled(
     }
 }
 
-spec fn named(side: Side) -> List<Name>? {
+pub spec fn named(side: Side) -> List<Name>? {
   if side is :players(players) { players } else { none }
 }
 

@@ -45,8 +45,10 @@ pub fn next_call(today: Day) -> Call? {
   }
 
   claim if result is some(call) {
-    any standing in today.matches {
-      is_call_for(call, standing) and is_best_court(today, standing, call.court)
+    any rank, standing in today.matches {
+      is_first_ready(today, rank)
+        and is_call_for(call, standing)
+        and is_best_court(today, standing, call.court)
     }
   }
 
@@ -69,7 +71,7 @@ pub fn verdict(today: Day, standing: Standing) -> Verdict {
   }
 
   claim if result is :ready(call) { is_best_court(today, standing, call.court) }
-  claim if could_start(today, standing) or could_resume(today, standing) { result is :ready(_) }
+  claim (result is :ready(_)) == is_ready(today, standing)
 
   if standing.phase is :playing(_) | :finished(_) { return :settled }
   first = match standing.sides[0] {
@@ -188,7 +190,7 @@ pub spec fn nothing_is_suspended(today: Day) -> Bool {
   every other in today.matches { other.phase is not :suspended(_) }
 }
 
-spec fn is_call_for(call: Call, standing: Standing) -> Bool {
+pub spec fn is_call_for(call: Call, standing: Standing) -> Bool {
   call.match_id == standing.id
     and (standing.sides[0] is :players(first) and first == call.sides[0])
     and (standing.sides[1] is :players(second) and second == call.sides[1])
@@ -196,6 +198,16 @@ spec fn is_call_for(call: Call, standing: Standing) -> Bool {
       :start => standing.phase is :uncalled
       :resume => standing.phase is :suspended(_)
     }
+}
+
+pub spec fn is_first_ready(today: Day, rank: Int) -> Bool {
+  today.matches.get(rank) is some(standing)
+    and is_ready(today, standing)
+    and every at in 0..rank { not is_ready(today, today.matches[at]) }
+}
+
+pub spec fn is_ready(today: Day, standing: Standing) -> Bool {
+  could_start(today, standing) or could_resume(today, standing)
 }
 
 pub spec fn could_start(today: Day, standing: Standing) -> Bool {
@@ -219,7 +231,7 @@ pub spec fn could_resume(today: Day, standing: Standing) -> Bool {
 }
 
 // A suspended match's own court if it can have that, and otherwise the first that's spare.
-spec fn is_best_court(today: Day, standing: Standing, court: Name) -> Bool {
+pub spec fn is_best_court(today: Day, standing: Standing, court: Name) -> Bool {
   if standing.phase is :suspended(latest) and is_open_and_empty(today, latest.court) {
     return court == latest.court
   }

@@ -1,0 +1,91 @@
+// The same events always produce the same calls.
+import ./day { Call, Day, Scoreboard, mirrors, named }
+import ./order { Name, Order }
+import ./places { is_in, place }
+import ./schedule {
+  is_open_and_empty, is_ready, is_spare, next_call, nobody_is_on_court, everyone_has_rested,
+  nothing_is_suspended,
+}
+
+// Scoreboards are equal if they have the same results and courts, in whatever order.
+pub proof fn the_order_of_results_is_ignored(one: Day, other: Day, play: Order, calls: [Call]) {
+  require mirrors(one, play, calls, one.board), mirrors(other, play, calls, other.board)
+  require one.board == other.board
+
+  claim next_call(one) == next_call(other)
+
+  standings_agree(one, other, play, calls)
+  same_call(one, other)
+}
+
+proof fn same_call(one: Day, other: Day) {
+  require agree(one, other)
+
+  claim next_call(one) == next_call(other)
+
+  readiness_agrees(one, other)
+}
+
+proof fn readiness_agrees(one: Day, other: Day) {
+  require agree(one, other)
+
+  claim every court: Name {
+    is_open_and_empty(one, court) == is_open_and_empty(other, court)
+  }
+
+  claim every court: Name { is_spare(one, court) == is_spare(other, court) }
+  claim every at, standing in one.matches {
+    is_ready(one, standing) == is_ready(other, other.matches[at])
+  }
+}
+
+proof fn standings_agree(one: Day, other: Day, play: Order, calls: [Call]) {
+  require mirrors(one, play, calls, one.board), mirrors(other, play, calls, other.board)
+  require one.board == other.board
+
+  claim agree(one, other)
+
+  prove every rank in 0..play.matches.size {
+    place(play, calls, one.board, rank, 0) == place(play, calls, other.board, rank, 0)
+      and place(play, calls, one.board, rank, 1) == place(play, calls, other.board, rank, 1)
+  } by {
+    places_agree(play, calls, one.board, other.board, rank, 0)
+    places_agree(play, calls, one.board, other.board, rank, 1)
+  }
+}
+
+proof fn places_agree(
+  play: Order,
+  calls: [Call],
+  one: Scoreboard,
+  other: Scoreboard,
+  rank: Int,
+  side: Int,
+) {
+  require one == other
+  decreases rank
+
+  claim place(play, calls, one, rank, side) == place(play, calls, other, rank, side)
+
+  if play.matches.get(rank)?.sides.get(side) is some(:winner_of(feeder))
+      and one.results.get(feeder) is some(outcome)
+      and play.matches[..rank].find_where(earlier => earlier.id == feeder) is some(at) {
+    places_agree(play, calls, one, other, at, outcome.winner - 1)
+  }
+}
+
+spec fn agree(one: Day, other: Day) -> Bool {
+  one.board == other.board
+    and one.courts == other.courts
+    and one.call_count == other.call_count
+    and one.matches.size == other.matches.size
+    and every at, standing in one.matches {
+      twin = other.matches[at]
+      standing.id == twin.id
+        and standing.phase == twin.phase
+        and standing.rest == twin.rest
+        and named(standing.sides[0]) == named(twin.sides[0])
+        and named(standing.sides[1]) == named(twin.sides[1])
+        and every player: Name { standing.players.has(player) == twin.players.has(player) }
+    }
+}
