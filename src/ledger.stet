@@ -10,6 +10,17 @@ pub type Ledger { pub readonly announced: List<Call>, pub readonly unconfirmed: 
 
 pub fn Ledger.new() -> Ledger { Ledger { announced: [], unconfirmed: [] } }
 
+// Either it's known which call has this one's number, or this one is still in doubt.
+pub spec fn Ledger.accounts_for(self, call: Call) -> Bool {
+  call.number <= @announced.size or @unconfirmed.has(call)
+}
+
+pub spec fn Ledger.follows(self, earlier: Ledger) -> Bool {
+  every call: Call {
+    if earlier.accounts_for(call) { @accounts_for(call) }
+  }
+}
+
 pub fn Ledger.note_attempt(edit self, call: Call) {
   require call.number == @announced.size + 1
   claim @announced == old @announced

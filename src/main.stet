@@ -75,6 +75,11 @@ fn status(take view: Watch, local: Zone) {
 }
 
 fn run(take view: Watch, local: Zone, poll: Duration) {
+  // However the worker ends, each call that it leaves in doubt is printed, and the command fails.
+  claim any worker.run(ended, _, _) returned _ {
+    is_reported(ended.ledger.unconfirmed) and succeeds == ended.ledger.unconfirmed.is_empty()
+  }
+
   var voice = Narrator(local)
 
   // The report is made inside, where a repeated SIGTERM or a closed pipe can't cut it off.
@@ -87,11 +92,17 @@ fn run(take view: Watch, local: Zone, poll: Duration) {
 }
 
 fn sign_off(ending: worker.Ending, unconfirmed: [Call]) {
+  claim is_reported(unconfirmed)
+
   for call in unconfirmed { io.print_error(report.unconfirmed_line(call)) }
   Console.print(match ending {
     :day_over => "Every match has a result."
     :stopped => "Stopped. Run the same command to carry on."
   })
+}
+
+spec fn is_reported(calls: [Call]) -> Bool {
+  every call in calls { io.print_error(report.unconfirmed_line(call)) called }
 }
 
 fn perform(command: Command) {

@@ -42,6 +42,7 @@ pub fn Watch.today(self) -> Day? {
 pub fn Watch.refresh(edit self) -> List<Trouble> {
   claim @ledger.announced.size > old @ledger.announced.size
     or @ledger.unconfirmed == old @ledger.unconfirmed
+  claim @ledger.follows(old @ledger)
   claim result.is_empty() == not (Watch.read_calls failed _ or Watch.read_board failed _)
   claim if result.is_empty() { @has_read_calls and has_caught_up(old @ledger, @ledger) }
   claim if result.is_empty() { is_latest_reply(@board) }
@@ -56,6 +57,7 @@ pub fn Watch.refresh(edit self) -> List<Trouble> {
 }
 
 pub fn Watch.announce(edit self, call: Call) {
+  claim @ledger.follows(old @ledger)
   claim if fails { @ledger.unconfirmed.has(call) }
   claim if succeeds { @ledger.announced.size == call.number }
 
@@ -73,6 +75,7 @@ pub fn Watch.announce(edit self, call: Call) {
 }
 
 fn Watch.read_calls(edit self) {
+  claim @ledger.follows(old @ledger)
   claim if succeeds { @has_read_calls and has_caught_up(old @ledger, @ledger) }
 
   // Even a list that's refused partway adds only the calls that it began with.

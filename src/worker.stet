@@ -13,7 +13,11 @@ pub type Ending = day_over | stopped
 
 // Returns when every match has a result, or when it's canceled.
 pub fn run(edit view: Watch, edit voice: Narrator, poll: Duration) -> Ending {
+  claim accounts_for_all_sent(view)
+
   while not tasks.is_canceled() {
+    invariant accounts_for_all_sent(view)
+
     match round(edit view, edit voice) {
       :carry_on => {}
       :pause => _ = tasks.sleep(poll)
@@ -43,6 +47,7 @@ fn round(edit view: Watch, edit voice: Narrator) -> Next {
   }
 
   claim Services.announce.calls.size <= 1
+  claim accounts_for_all_sent(view) and view.ledger.follows((old view).ledger)
 
   // A call that's due is sent, unless a read failed.
   claim Services.announce called
@@ -78,4 +83,10 @@ fn act(edit view: Watch, edit voice: Narrator, edit troubles: List<Trouble>) -> 
 
   voice.tell(view.today() else panic("both services have answered"), is_calling: true)
   :carry_on
+}
+
+// No call that was sent is forgotten, whether or not it got a reply.
+spec fn accounts_for_all_sent(view: Watch) -> Bool {
+  (every Services.announce(_, _, call) returned _ { view.ledger.accounts_for(call) })
+    and every Services.announce(_, _, call) failed _ { view.ledger.accounts_for(call) }
 }
