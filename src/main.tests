@@ -169,6 +169,25 @@ test "a shower that falls between two polls still earns a call back" {
   })
 }
 
+test "the day isn't over while its last match is suspended, or both services are down" {
+  at_the_club(() => {
+    for id in ["SF1", "SF2", "D"] { Peers.finish(id, 1, Clock.now() - 1h) }
+    runner = start_command("run day.json")
+    wait(2s)
+    for court in ["Centre", "Court 2"] { Peers.rain_on(court) }
+    wait(10s)
+    for peer in ["scoring", "announcer"] { set_peer(peer, :down) }
+    wait(10s)
+    for peer in ["scoring", "announcer"] { set_peer(peer, :ok) }
+    Peers.reopen("Centre")
+    wait(10s)
+    expect Peers.heard() == "start F on Centre, resume F on Centre"
+
+    Peers.finish("F", 1, Clock.now())
+    expect runner.wait_for_exit(10s) == 0
+  })
+}
+
 test "a count of stoppages that falls earns no call, and holds nobody up" {
   at_the_club(() => {
     Peers.rain_on("Centre")

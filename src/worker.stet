@@ -14,6 +14,7 @@ pub type Ending = day_over | stopped
 // Returns when every match has a result, or when it's canceled.
 pub fn run(edit view: Watch, edit voice: Narrator, poll: Duration) -> Ending {
   claim accounts_for_all_sent(view)
+  claim result is :stopped or last round returned :finish
 
   while not tasks.is_canceled() {
     invariant accounts_for_all_sent(view)
@@ -58,6 +59,12 @@ fn round(edit view: Watch, edit voice: Narrator) -> Next {
       and last Services.scoreboard returned given
       and identical(board, given)
       and schedule.next_call(today) is none)
+
+  // The worker doesn't leave while a match is still to be played.
+  claim if result is :finish {
+    last Day.new(_, _, board) returned _
+      and every fixture in view.play.matches { board.results.has(fixture.id) }
+  }
 
   var troubles = view.refresh()
   next = act(edit view, edit voice, edit troubles)
