@@ -317,6 +317,19 @@ test "a call that lands after the worker has chosen another court is the one tha
   })
 }
 
+test "when another worker takes a number first, its call is the one that stands" {
+  at_the_club(() => {
+    set_announcing(Behavior { response: :slow(2s) })
+    runner = start_command("run day.json")
+    wait(1s)
+    Peers.add_call(first_call("SF2", "Centre", "Cat", "Dee"))
+    wait(1m)
+    expect Peers.heard() == "start SF2 on Centre, start SF1 on Court 2"
+    expect runner.stdout().lines().filter(line => line.contains("called to"))
+      == ["09:00 SF2: called to Centre (Cat v Dee)", "09:00 SF1: called to Court 2 (Ann v Bea)"]
+  })
+}
+
 test "a stop reports each call that may have been announced" {
   signal = each(unix.SignalKind.int, :term, :hup)
   at_the_club(() => {
@@ -412,6 +425,25 @@ test "two workers at once, with flaky services, start each match once" {
 
     for peer in ["scoring", "announcer"] { set_peer(peer, :ok) }
     play_out_the_day()
+  })
+}
+
+// This one is short, so that many more orders of the two workers' requests are tried.
+test "two workers that race for the first calls make each of them once" {
+  at_the_club(() => {
+    runners = simulate(only: [], () => {
+      sim.set_max_delay(10ms)  // Otherwise one may be held at its file until the race is over.
+      started = [0, 1].map(_ => start_command("run day.json"))
+      wait(2s)
+      started
+    })
+
+    expect Peers.heard() == "start SF1 on Centre, start SF2 on Court 2"
+    for runner in runners {
+      runner.signal(:term)
+      expect runner.wait_for_exit(1s) == 0
+      expect runner.stderr() == ""
+    }
   })
 }
 
