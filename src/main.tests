@@ -20,8 +20,11 @@ fn example_order() -> Order {
 with scenarios
 with Peers = Club(example_order())
 
-fn at_the_club(scene: fn()) {
+fn at_the_club(scene: fn()) { at_the_club_in("UTC", scene) }
+
+fn at_the_club_in(time_zone: Str, scene: fn()) {
   variables: [Str] = [
+    "TZ={time_zone}",
     "SCORING_URL={peer_address("scoring")}",
     "ANNOUNCER_URL={peer_address("announcer")}",
   ]
@@ -158,6 +161,18 @@ test "a day with rain, as the referee sees it" {
   })
 }
 
+test "times are shown in the referee's zone" {
+  at_the_club_in("JST-9", () => {
+    Peers.finish("SF1", 1, Clock.now())
+    rest = "D: waiting for Bea, who rests until 19:00"
+    expect run_command("status day.json").stdout.lines().has(rest)
+
+    runner = start_command("run day.json")
+    wait(2s)
+    expect runner.stdout().lines().has("18:00 {rest}")
+  })
+}
+
 test "a shower that falls between two polls still earns a call back" {
   at_the_club(() => {
     _ = start_command("run day.json")
@@ -215,6 +230,7 @@ test "nobody is called while a service fails, and the referee is told once" {
     runner = start_command("run day.json")
     wait(1m)
     expect Peers.heard() == ""
+    expect runner.stdout() == ""  // One service alone can't say where a match stands.
 
     set_peer(peer, :ok)
     wait(20s)
@@ -345,6 +361,33 @@ test "a stop reports each call that may have been announced" {
       "unconfirmed: SF1 may have been called to Court 2 (Ann v Bea), as call 1",
       "order-of-play: the announcer didn't confirm every call",
     ]
+  })
+}
+
+test "a call is shown as soon as it's confirmed, even if the scoring service then stalls" {
+  at_the_club(() => {
+    set_announcing(Behavior { response: :slow(2s) })
+    runner = start_command("run day.json")
+    wait(1s)
+    set_peer("scoring", :stall)
+    wait(2s)
+    expect runner.stdout().lines().last() == "09:00 SF1: called to Centre (Ann v Bea)"
+  })
+}
+
+// It leaves the unconfirmed list, so the referee has to hear of it some other way.
+test "a call in doubt that turns up in the announcer's list is shown, with no new scoreboard" {
+  at_the_club(() => {
+    set_announcing(Behavior { response: :late(3s) })
+    runner = start_command("run day.json")
+    wait(2s)
+    expect runner.stdout().lines().has("09:00 SF1: ready to be called")
+
+    set_peer("scoring", :down)
+    wait(10s)
+    runner.signal(:term)
+    expect runner.wait_for_exit(1s) == 0
+    expect runner.stdout().lines().has("09:00 SF1: called to Centre (Ann v Bea)")
   })
 }
 

@@ -42,7 +42,8 @@ test "nobody can have two places in a match, whoever wins its feeders" {
 
 test "a player has one spelling" {
   other = each("ann lee", "Ann  Lee", "Ann Lee ")
-  expect draw_complaint([singles("M1", "Ann Lee", "Bea"), singles("M2", other, "Cat")])
+  second = each(singles("M2", other, "Cat"), doubles("M2", "Cat/Dee", "Eve/{other}"))
+  expect draw_complaint([singles("M1", "Ann Lee", "Bea"), second])
     == "\"Ann Lee\" and \"{other}\" look like the same player"
 }
 

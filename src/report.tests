@@ -38,6 +38,13 @@ test "each match says where it stands, or why it waits" {
   expect wet[5] == "M6: waiting for M1, which is suspended, to resume first"
 }
 
+test "a walkover can go to a side that isn't known yet" {
+  play = order_of(["A"], [singles("M1", "Ann", "Bea"), singles("M2", ">M1", "Cat")])
+  var board = dry_board(play)
+  finish(edit board, "M2", 1, is_walkover: true)
+  expect lines(Day(play, [], board))[1] == "M2: won by the winner of M1 in a walkover"
+}
+
 test "any time can be shown" (moment: Moment) {
   expect clock_text(moment, Zone.new_utc()).size == 5
 }
