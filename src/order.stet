@@ -115,8 +115,6 @@ fn check_draw(matches: [Fixture]) {
 
   var fields = Map<Name, Field>()
   for rank, fixture in matches {
-    invariant is_draw(matches[..rank])
-    invariant every at in 0..rank { fields.has(matches[at].id) }
     invariant every id, field in fields {
       any at in 0..rank { matches[at].id == id and matches[at].kind == field.kind }
     }

@@ -59,6 +59,8 @@ pub proof fn a_suspended_match_gets_its_turn(
   players_are_ready(today, rank, play, calls, board)
   prove is_open_and_empty(today, court)
   prove latest(play.matches[rank].id, calls)?.court == court or is_spare(today, court)
+
+  // This is the condition under which next_call promises a call.
   prove could_resume(today, today.matches[rank])
 }
 
@@ -78,7 +80,6 @@ pub proof fn the_day_is_never_stuck(today: Day, play: Order, calls: [Call], boar
     == every fixture in play.matches { board.results.has(fixture.id) }
 
   prove every fixture in play.matches { not is_playing(fixture.id, calls, board) }
-  prove every player: Name { is_available(player, play, calls, board) }
 
   if play.matches.find_where(fixture => is_suspended(fixture.id, calls, board)) is some(rank) {
     if latest(play.matches[rank].id, calls) is some(call) {
@@ -87,8 +88,9 @@ pub proof fn the_day_is_never_stuck(today: Day, play: Order, calls: [Call], boar
       a_suspended_match_gets_its_turn(today, play, calls, board, rank, call.court)
     }
   } else if play.matches.find_where(fixture => not board.results.has(fixture.id)) is some(rank) {
+    // This is the first match with no result, so both of its feeders have winners.
     places_are_filled(play, calls, board, rank, 0)
-    places_are_filled(play, calls, board, rank, 1)
+    places_are_filled(play, calls, board, rank, 1)  // The prover can find this half by itself.
     prove is_free(play.courts[0], play, calls, board)
     a_new_match_gets_its_turn(today, play, calls, board, rank)
   }

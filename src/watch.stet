@@ -43,6 +43,7 @@ pub fn Watch.refresh(edit self) -> List<Trouble> {
   claim @ledger.announced.size > old @ledger.announced.size
     or @ledger.unconfirmed == old @ledger.unconfirmed
   claim @ledger.follows(old @ledger)
+  claim Services.announce never called
   claim result.is_empty() == not (Watch.read_calls failed _ or Watch.read_board failed _)
   claim if result.is_empty() { @has_read_calls and has_caught_up(old @ledger, @ledger) }
   claim if result.is_empty() { is_latest_reply(@board) }
@@ -58,6 +59,7 @@ pub fn Watch.refresh(edit self) -> List<Trouble> {
 
 pub fn Watch.announce(edit self, call: Call) {
   claim @ledger.follows(old @ledger)
+  claim Services.announce.calls.size == 1
   claim if fails { @ledger.unconfirmed.has(call) }
   claim if succeeds { @ledger.announced.size == call.number }
 
