@@ -26,6 +26,7 @@ pub proof fn a_new_match_gets_its_turn(
   claim next_call(today) is some(next)
     and any at in 0..=rank { play.matches[at].id == next.match_id }
 
+  phases_agree(today, play, calls, board)
   players_are_ready(today, rank, play, calls, board)
   prove every court in play.courts {
     if is_free(court, play, calls, board) { is_open_and_empty(today, court) }
@@ -56,6 +57,7 @@ pub proof fn a_suspended_match_gets_its_turn(
     and next.purpose is :resume
     and any at in 0..=rank { play.matches[at].id == next.match_id }
 
+  phases_agree(today, play, calls, board)
   players_are_ready(today, rank, play, calls, board)
   prove is_open_and_empty(today, court)
   prove latest(play.matches[rank].id, calls)?.court == court or is_spare(today, court)
@@ -106,6 +108,24 @@ proof fn players_are_ready(today: Day, rank: Size, play: Order, calls: [Call], b
     and today.matches[rank].sides[1] is :players(second)
     and nobody_is_on_court(today, first + second)
     and everyone_has_rested(today, first + second)
+
+  phases_agree(today, play, calls, board)
+}
+
+proof fn phases_agree(today: Day, play: Order, calls: [Call], board: Scoreboard) {
+  require mirrors(today, play, calls, board)
+
+  claim every at, fixture in play.matches {
+    match today.matches[at].phase {
+      :uncalled => not board.results.has(fixture.id) and latest(fixture.id, calls) is none
+      :playing(call) => is_playing(fixture.id, calls, board) and latest(fixture.id, calls) == call
+      :suspended(call) =>
+        is_suspended(fixture.id, calls, board) and latest(fixture.id, calls) == call
+      :finished(outcome) => board.results.get(fixture.id) == outcome
+    }
+  }
+
+  claim every at, fixture in play.matches { today.matches[at].rest == rest(play, fixture) }
 }
 
 proof fn places_are_filled(play: Order, calls: [Call], board: Scoreboard, rank: Size, side: Int) {
