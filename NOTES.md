@@ -18,9 +18,10 @@
 ## Other rules
 - Every match has to go on court by the worker's call. One that's started by hand is unknown to the worker until it has a result, which then earns its players their rest.
 - Rest doesn't carry over from another day's order of play. Results for matches that aren't in the file are ignored.
-- A suspended match needs no rest before it resumes.
+- A suspension earns no rest. A suspended match still waits for a player who is in another match, or resting after one.
 - Calls go out one at a time, so one that the announcer keeps refusing holds up those behind it.
-- If a feeder's result is corrected after the next match was called, there's no new call. Both the old winner and the new one count as being in that match.
+- If a feeder's result is corrected after the next match was called, there's no new call. Both the old winner and the new one count as being in that match, and a call back names the new one.
+- If a feeder's result is withdrawn after the next match was called, the place stays with those who were called, so that match can still resume.
 - Nobody is called while the scoreboard lacks one of the file's courts, or while the announcer's list names a match or a court that the file doesn't have. So a court that has been used is taken out of play by closing it on the scoreboard.
 - A scoreboard whose `as_of` is before the last one's is ignored. If the scoring service's clock is put back a long way, start the worker again.
 - A file is refused if it has an unknown field, no court, a repeated court or match, a feeder of the other kind, someone who could have two places in one match, or two players whose names differ only in case or spacing.

@@ -35,7 +35,7 @@ The highest-ranked match that's ready gets the first court that's open and empty
      "courts": {"Centre": {"is_open": true, "stoppages": 1}, "Court 2": {"is_open": false, "stoppages": 2}},
      "results": {"SF1": {"winner": 1, "ended_at": "2027-06-12T11:34:10Z", "is_walkover": false}}}
 
-`stoppages` goes up each time that a court closes, so even a shower between two polls is noticed. `winner` is side 1 or 2. `is_walkover` means that there was no play, and may be left out. Rest is measured from `ended_at` to `as_of`, and never by the worker's clock.
+`stoppages` goes up each time that a court closes, so even a shower between two polls is noticed. It must never go down. `winner` is side 1 or 2. `is_walkover` means that there was no play, and may be left out. Rest is measured from `ended_at` to `as_of`, and never by the worker's clock.
 
 **Announcer.** It keeps a numbered list of the day's calls, and must not lose it. `GET /days/DAY/calls?after=N` returns `{"calls": […]}`, with those above number N, in order. `PUT /days/DAY/calls/N` sends a call:
 
@@ -44,16 +44,36 @@ The highest-ranked match that's ready gets the first court that's open and empty
 `purpose` is `start` or `resume`. The announcer announces and keeps the first call that it gets for a number, drops any later one, and always replies with the one that it kept. The worker only uses a number once it knows every call before it. That's why a retry, a late request, a restart or a second worker can't call a match twice.
 
 ## What's proved
-These hold for every call, judged by the scoreboard and the list of calls that it was decided from (src/harms.stet, src/schedule.stet):
+**Nobody is wronged by a call** (src/harms.stet, src/places.stet). Each call is judged by the scoreboard and the list of calls that it was decided from.
 - Someone who was called to a match isn't called again until it has a result and they've rested, except to resume a match while that one is suspended. A walkover earns no rest.
+- Someone who has a place in a match but had no call to it, as when it was started by hand, also gets their rest after its result. Nor are they called while it's being played on a call.
+- A call names the listed players or the feeders' winners. A match is only started once its feeders have results and their winners are known.
 - No new match is called while one is suspended.
 - The court is open, and no other match is being played on it.
-- A match is started only if it has no call and no result, and is called back only if its court has been stopped since its latest call.
-- Given where each match stands, a new match that could start isn't left waiting, or overtaken by one of lower rank.
+- A match is started only if it has no call and no result. It's called back only if it has no result, and its court is closed or has a higher count of stoppages than at its latest call.
 
-The worker sends only the call that these rules last chose (src/main.stet). A call that fails stays on the unconfirmed list until it's known which call has that number (src/watch.stet, src/ledger.stet).
+**Matches are called, and in order** (src/progress.stet, src/schedule.stet, src/repeatable.stet).
+- If a new match could start, or a suspended one could resume, then it or one of higher rank is called. The court is chosen as described above.
+- Matches never wait on each other for good. If the courts are open and empty and everyone has rested, something is called, unless every match has a result.
+- The order in which a scoreboard lists its results and courts never changes the call.
+
+**The worker acts on those rules** (src/worker.stet, src/watch.stet, src/ledger.stet, src/main.stet).
+- A call is sent only in a round that has read the list of calls and after that the scoreboard, both without failing. It's the rules' choice for that scoreboard and the calls known by then. A round sends at most one, and sends it if one is due and neither read failed.
+- Only the announcer's replies go into the worker's list of calls. A scoreboard is accepted just if it has every court and is no older than the last.
+- A call that was sent stays on the unconfirmed list until it's known which call has its number. When the worker stops, a line is printed for each call on that list, and `run` fails just if there are any.
+- The day is declared over only if every match has a result.
+- The worker only runs a file that has a court, unique match ids, sides of the right size, and each feeder listed earlier and of the same kind (src/order.stet). The other proofs say nothing of a file whose feeder isn't listed earlier.
+
+## Where the proofs stop
+- They take the services' word. They assume that a scoreboard is current when it's sent, and that the announcer keeps its list and the first call for each number. See NOTES.md for a count of stoppages that falls.
+- They judge a call when it's decided, and not when it's heard. Rain can begin in between. That match then counts as suspended, and is called back.
+- They're about one worker's run, and begin and end at the three requests in src/services.stet.
+- They don't rule out a panic or a wait that never ends. A worker that panics, is killed, or gets a second Ctrl-C before it has stopped lists no unconfirmed calls.
 
 ## What's only tested
-Filling places from feeders, choosing among courts, the order in which suspended matches resume, and that the order of results makes no difference are tested by examples and against a model referee. Checking the file, keeping the scoreboard fresh, retrying, restarting, and what's printed, including the unconfirmed calls, are tested too, mostly against fake services with injected faults. test/run.py runs the built program through a day of 382 matches.
+- That retries, restarts and a second worker call no match twice, against fake services with injected faults.
+- The requests, their JSON and their timeouts, and stopping at a signal.
+- The file's other checks, such as two spellings of a name or two places in one match, and that a good file is accepted.
+- The exit codes, and the wording of all that's printed, including the unconfirmed calls and why a match waits.
 
-Rain can begin after a call is sent and before it's heard. That match then counts as suspended, and is called back.
+Whole days of calls are also compared with a model referee's, and test/run.py runs the built program through a day of 382 matches.
