@@ -46,7 +46,7 @@ The highest-ranked match that's ready gets the first court that's open and empty
 ## What's proved
 **Nobody is wronged by a call** (src/harms.stet, src/places.stet). Each call is judged by the scoreboard and the list of calls that it was decided from.
 - Someone who was called to a match isn't called again until it has a result and they've rested, except to resume a match while that one is suspended. A walkover earns no rest.
-- Someone who has a place in a match but had no call to it, as when it was started by hand, also gets their rest after its result. Nor are they called while it's being played on a call.
+- Someone who has a place in a match but had no call to it, as when it was started by hand, also gets their rest after its result. If a corrected result gives them a place in a match that's being played, they aren't called elsewhere.
 - A call names the listed players or the feeders' winners. A match is only started once its feeders have results and their winners are known.
 - No new match is called while one is suspended.
 - The court is open, and no other match is being played on it.
