@@ -5,13 +5,19 @@ import ./day { Call, Scoreboard, SideNumber }
 import ./order { Order }
 import ./samples
 
-pub shared type Club { pub play: Order, pub board: Scoreboard, pub calls: List<Call> = [] }
+pub shared type Club {
+  pub play: Order,
+  pub board: Scoreboard,
+  pub calls: List<Call> = [],
+  pub was_asked: Bool = false,
+}
 
 pub fn Club.new(play: Order) -> Club { Club { play, board: samples.dry_board(play) } }
 
 pub Club is Peers {
   fn respond(edit self, request: PeerRequest) -> FakeResponse {
     expect request.header("cache-control") == "no-cache"  // A cached reply would be old news.
+    @was_asked = true
     @board.as_of = request.at
     if request.route.get(2) != @play.day { return FakeResponse { status: 404 } }
     match (request.peer[..], request.route) {

@@ -496,6 +496,9 @@ test "each call that's ever heard was reported, as made or as unconfirmed" {
     runner = simulate(only: [], () => {
       started = start_command("run day.json --poll 1s")
       wait(1s * (1 + Sim.below(12)))
+
+      // The simulator may still be holding it at its file, where a signal ends it as usual.
+      while not Peers.was_asked { wait(100ms) }
       started.signal(:term)
       expect started.wait_for_exit(1s) is some(0 | 1)
       started
