@@ -57,3 +57,17 @@ test "a bad value or a misspelled field is refused where it stands" {
   )
   expect complaint(example.replace(good, bad)).contains(place)
 }
+
+// Names are often pasted from a web page, and an order of play often has them in capitals.
+test "a name is the same with another kind of space, with none, or in Turkish capitals" {
+  (name, other) = each(
+    ("Ann Lee", "Ann\u{a0}Lee"),
+    ("山田 花子", "山田\u{3000}花子"),
+    ("J. Smith", "J.Smith"),
+    ("Ann Lee", "Ann Lee\u{200b}"),
+    ("Işık", "IŞIK"),
+    ("İpek", "ipek"),
+  )
+  expect draw_complaint([singles("M1", name, "Bea"), doubles("M2", "{other}/Cat", "Dee/Eve")])
+    == "\"{name}\" and \"{other}\" look like the same player"
+}
