@@ -71,3 +71,70 @@ test "a name is the same with another kind of space, with none, or in Turkish ca
   expect draw_complaint([singles("M1", name, "Bea"), doubles("M2", "{other}/Cat", "Dee/Eve")])
     == "\"{name}\" and \"{other}\" look like the same player"
 }
+
+// ## Every way to type a name
+
+// Each row has the ways to type one letter. I is the capital of both i and ı, so they share a row.
+const alphabet: List<List<Text>> = [
+  ["a", "A"],
+  ["e", "E"],
+  ["é", "É", "e\u{301}", "E\u{301}"],
+  ["i", "I", "ı", "İ", "I\u{307}"],
+  ["ss", "SS", "ß", "ẞ"],
+  ["σ", "ς", "Σ"],
+  ["ж", "Ж"],
+  ["山"],
+  ["1"],
+]
+
+// The spaces and invisible characters that a name may have, up to 16 from each of Unicode's ranges.
+const gaps: List<Text> = gaps_with("White_Space") + gaps_with("Default_Ignorable_Code_Point")
+
+fn gaps_with(property: Str) -> List<Text> {
+  ranges = unicode.property_ranges(property) else panic("no such property")
+  var found = List<Text>()
+  for range in ranges.chunks(2) {
+    for code in range[0]..=min(range[1], range[0] + 15) {
+      gap = "{Char.of(u32(code)) else panic("not a character")}"
+      if Name.of("a{gap}") is not none { found.push(gap) }
+    }
+  }
+
+  found
+}
+
+type Letter = Int where 0 <= it < 9
+
+data Keystroke { letter: Letter, form: u8, gap: u8? }
+
+fn typed(keys: [Keystroke]) -> Text {
+  var text = ""
+  for key in keys {
+    forms = alphabet[key.letter]
+    text.add(forms[Int(key.form) % forms.size])
+    if key.gap is some(gap) { text.add(gaps[Int(gap) % gaps.size]) }
+  }
+
+  text
+}
+
+test "two names clash just if they have the same letters" (
+  keys: [Keystroke; 3],
+  other_keys: [Keystroke; 3],
+  kept: Letter,
+) {
+  var retyped = other_keys
+  for at in 0..min(kept, 3) { retyped[at].letter = keys[at].letter }
+  (name, other) = (typed(keys), typed(retyped))
+  is_same = keys.map(key => key.letter) == retyped.map(key => key.letter)
+
+  expect draw_complaint([singles("M1", name, "Bob"), singles("M2", "Cat", other)])
+    == if is_same and name != other {
+      "\"{name}\" and \"{other}\" look like the same player"
+    } else {
+      "none"
+    }
+
+  expect complaint(json.encode(order_of([name, other], [])))
+    == if is_same { "the court {other} is listed twice" } else { "none" }
+}
