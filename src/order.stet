@@ -89,7 +89,7 @@ fn check_courts(courts: [Name]) {
   if courts.is_empty() { fail Mistake.no_courts }
   var seen = Set<Text>()
   for court in courts {
-    if not seen.add(unicode.name_key(court)) { fail Mistake.repeated_court(court) }
+    if not seen.add(spelling_key(court)) { fail Mistake.repeated_court(court) }
   }
 }
 
@@ -100,11 +100,22 @@ fn check_spellings(matches: [Fixture]) {
     for side in fixture.sides {
       :players(players) = side else continue
       for player in players {
-        first = spellings.get_or_insert(unicode.name_key(player).words().list().join(" "), player)
+        first = spellings.get_or_insert(spelling_key(player), player)
         if first != player { fail Mistake.two_spellings(first, player) }
       }
     }
   }
+}
+
+// Names have the same key if they differ only in case, spacing or invisible characters.
+fn spelling_key(name: Name) -> Text {
+  var visible = ""
+  for c in name.chars {
+    if not c.is_space() and not unicode.is_default_ignorable(c) { visible.push_char(c) }
+  }
+
+  // Turkish pairs ı with I and i with İ, which name_key doesn't, so all four become i.
+  unicode.name_key(visible).replace("ı", "i").replace("i\u{307}", "i")
 }
 
 // Everyone who could play in a match, however its feeders end.
