@@ -4,10 +4,13 @@ import datetime
 import json
 import os
 import pathlib
+import pty
 import signal
 import subprocess
 import sys
+import termios
 import threading
+import time
 
 EXAMPLE = pathlib.Path(__file__).resolve().parent.parent / "example"
 sys.dont_write_bytecode = True
@@ -15,7 +18,7 @@ sys.path.insert(0, str(EXAMPLE))
 import services
 
 
-def start(club, order, port_offset):
+def start(club, order, port_offset, stdout=subprocess.PIPE):
     port = int(os.environ["PORT"]) + port_offset
     services.serve(club, port)
     pathlib.Path("day.json").write_text(json.dumps(order))
@@ -23,7 +26,7 @@ def start(club, order, port_offset):
     return subprocess.Popen(
         [os.environ["PROGRAM"], "run", "day.json", "--poll", "1ms"],
         env={**os.environ, "SCORING_URL": url, "ANNOUNCER_URL": url, "TZ": "UTC"},
-        stdout=subprocess.PIPE, stderr=subprocess.PIPE, text=True)
+        stdout=stdout, stderr=subprocess.PIPE, text=True)
 
 
 def finish(worker):
@@ -98,7 +101,80 @@ def test_a_stop_reports_the_call_in_flight(example):
     assert "unconfirmed: SF1 may have been called to Centre (Ann v Bea), as call 1\n" in err, err
 
 
+class ShoweryClub(services.Club):
+    """Its clock stands still, and it rains on Centre when a test says so."""
+
+    def __init__(self, courts):
+        super().__init__(courts)
+        self.is_raining = False
+        self.was_asked = threading.Event()
+        self.was_called = threading.Event()
+        self.called_in_the_rain = []
+
+    def scoreboard(self):
+        courts = {name: {"is_open": True, "stoppages": 0} for name in self.courts}
+        if self.is_raining:
+            courts["Centre"] = {"is_open": False, "stoppages": 1}
+        self.was_asked.set()
+        return {"as_of": services.timestamp(0), "courts": courts, "results": {}}
+
+    def announce(self, call):
+        if self.is_raining:
+            self.called_in_the_rain.append(call["court"])
+            self.was_called.set()
+        return super().announce(call)
+
+
+def paused_terminal():
+    """Returns a terminal that takes no output, as after Ctrl-S."""
+    _, terminal = pty.openpty()
+    termios.tcflow(terminal, termios.TCOOFF)
+    return terminal
+
+
+def expect_no_call_to_the_wet_court(club, worker):
+    club.was_called.wait(60)
+    worker.terminate()
+    finish(worker)
+    assert club.called_in_the_rain == ["Court 2"], club.called_in_the_rain
+
+
+def test_a_paused_terminal_holds_no_call_back_until_the_rain(example):
+    club, terminal = ShoweryClub(example["courts"]), paused_terminal()
+    worker = start(club, example, 2, stdout=terminal)
+    club.was_asked.wait(60)
+    time.sleep(3)
+    club.is_raining = True
+    termios.tcflow(terminal, termios.TCOON)
+    expect_no_call_to_the_wet_court(club, worker)
+
+
+# As after Ctrl-Z. The dry scoreboard is waiting to be read when the worker wakes.
+def test_a_frozen_worker_doesnt_act_on_what_it_asked_before(example):
+    is_frozen = threading.Event()
+
+    class SlowClub(ShoweryClub):
+        def scoreboard(self):
+            board = super().scoreboard()
+            is_frozen.wait(60)
+            return board
+
+    club = SlowClub(example["courts"])
+    worker = start(club, example, 3)
+    club.was_asked.wait(60)
+    time.sleep(0.2)
+    worker.send_signal(signal.SIGSTOP)
+    os.waitpid(worker.pid, os.WUNTRACED)
+    is_frozen.set()
+    club.is_raining = True
+    time.sleep(6)
+    worker.send_signal(signal.SIGCONT)
+    expect_no_call_to_the_wet_court(club, worker)
+
+
 if __name__ == "__main__":
     example = json.loads((EXAMPLE / "day.json").read_text())
     test_a_whole_tournament_in_one_day(example)
     test_a_stop_reports_the_call_in_flight(example)
+    test_a_paused_terminal_holds_no_call_back_until_the_rain(example)
+    test_a_frozen_worker_doesnt_act_on_what_it_asked_before(example)
