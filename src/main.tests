@@ -4,7 +4,7 @@ import json
 import sim
 import unix
 import server/scenarios {
-  Behavior, CommandResult, PeerResponse, Peers, peer_address, run_command, set_peer,
+  Behavior, CommandResult, PeerResponse, Peers, move_clock, peer_address, run_command, set_peer,
   set_peer_behavior, start_command, wait, write_file,
 }
 import ./day
@@ -293,6 +293,25 @@ test "a scoreboard from before the rain is ignored" {
     wait(1m)
     expect Peers.heard() == ""
     expect runner.stderr().contains("its scoreboard is older than the last one")
+  })
+}
+
+type Tenths = Int where 1 <= it < 40
+type Seconds = Int where 6 <= it <= 7200
+
+// A machine that sleeps stops its timers, so only its date shows how long it was away.
+test "whenever the machine sleeps during the reads, the call allows for the rain it missed" (
+  awake: Tenths,
+  asleep: Seconds,
+) {
+  at_the_club(() => {
+    for peer in ["scoring", "announcer"] { set_peer_behavior(peer, Behavior { delay: 2s }) }
+    _ = start_command("run day.json")
+    wait(100ms * awake)
+    move_clock(1s * asleep)
+    Peers.rain_on("Centre")
+    wait(20s)
+    expect Peers.heard() == "start SF1 on Court 2"
   })
 }
 

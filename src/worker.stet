@@ -1,6 +1,8 @@
 // The worker's loop. A round looks at both services and then makes at most one call, so each call
 // and each retry is decided on fresh facts, and calls are announced in order.
+import system { Stdout }
 import tasks
+import unix { Stderr }
 import ./day { Day }
 import ./narrator { Narrator }
 import ./schedule
@@ -45,6 +47,11 @@ fn round(edit view: Watch, edit voice: Narrator) -> Next {
   // The scoreboard was asked for once the calls had come, so it's no older than any of them.
   claim before Services.announce(_, _, _) {
     after Services.calls_after returned _ { Services.scoreboard returned _ }
+  }
+
+  // Nothing is printed before the call has gone, since a print waits for as long as nobody reads.
+  claim before Services.announce(_, _, _) {
+    not (Console.print called or Stdout.write called or Stderr.write called)
   }
 
   claim Services.announce.calls.size <= 1
