@@ -8,24 +8,38 @@ import ./watch { Service, Trouble }
 
 type Subject = court(Name) | fixture(Name)
 
-pub type Narrator { local: Zone, said: Map<Subject, Text> = Map(), troubles: List<Trouble> = [] }
+pub type Narrator {
+  local: Zone,
+  latest: Map<Subject, Text> = Map(),
+  unsaid: List<Text> = [],
+  troubles: List<Trouble> = [],
+}
 
 pub fn Narrator.new(local: Zone) -> Narrator { Narrator { local } }
 
+// Notes what has changed, for `speak` to print.
 // While calls are going out, the reasons for waiting change with each one, so they're left out.
-pub fn Narrator.tell(edit self, today: Day, is_calling: Bool) {
+pub fn Narrator.note(edit self, today: Day, is_calling: Bool) {
   stamp = report.clock_text(today.board.as_of, @local)
-  for court in today.courts { @say(stamp, :court(court), report.court_line(today, court)) }
+  for court in today.courts {
+    @note_line(stamp, :court(court), report.court_line(today, court))
+  }
+
   for standing in today.matches {
     if is_calling and standing.phase is :uncalled { continue }
-    @say(stamp, :fixture(standing.id), report.match_line(today, standing, @local))
+    @note_line(stamp, :fixture(standing.id), report.match_line(today, standing, @local))
   }
 }
 
-fn Narrator.say(edit self, stamp: Str, subject: Subject, line: Text) {
-  if @said.get(subject) == line { return }
-  Console.print("{stamp} {line}")
-  @said[subject] = line
+fn Narrator.note_line(edit self, stamp: Str, subject: Subject, line: Text) {
+  if @latest.get(subject) == line { return }
+  @unsaid.push("{stamp} {line}")
+  @latest[subject] = line
+}
+
+pub fn Narrator.speak(edit self) {
+  for line in @unsaid { Console.print(line) }
+  @unsaid.clear()
 }
 
 // Takes all of a round's troubles, and reports those that have begun or ended.

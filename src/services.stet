@@ -23,7 +23,12 @@ fn client_for(url: Url) -> web.Client {
 
 // One request covers every court, so that a result is never seen without the rain that came first.
 pub fn Services.scoreboard(self, day_id: DayId) -> Scoreboard {
-  @scoring.get_json<Scoreboard>("/days/{day_id}/scoreboard")
+  asked_at = Clock.now()
+  board = @scoring.get_json<Scoreboard>("/days/{day_id}/scoreboard")
+
+  // The client's timeout misses time that the worker spent frozen, or that its machine slept.
+  if Clock.now() - asked_at > timeout { fail error.other("its scoreboard was read too late") }
+  board
 }
 
 data CallList is Json { calls: List<Call> }

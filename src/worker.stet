@@ -75,6 +75,7 @@ fn round(edit view: Watch, edit voice: Narrator) -> Next {
 
   var troubles = view.refresh()
   next = act(edit view, edit voice, edit troubles)
+  voice.speak()
 
   // A request that was canceled says nothing about its service.
   if not tasks.is_canceled() { voice.warn(troubles) }
@@ -86,16 +87,16 @@ fn act(edit view: Watch, edit voice: Narrator, edit troubles: List<Trouble>) -> 
 
   // Nobody is called on old news, since it may have begun to rain.
   due = if troubles.is_empty() { schedule.next_call(today) } else { none }
-  voice.tell(today, is_calling: due is not none)
+  voice.note(today, is_calling: due is not none)
   call = due else return if today.is_over() { :finish } else { :pause }
 
   view.announce(call) catch trouble {
     troubles.push(trouble)
-    voice.tell(today, is_calling: false)
+    voice.note(today, is_calling: false)
     return :pause
   }
 
-  voice.tell(view.today() else panic("both services have answered"), is_calling: true)
+  voice.note(view.today() else panic("both services have answered"), is_calling: true)
   :carry_on
 }
 
