@@ -172,9 +172,33 @@ def test_a_frozen_worker_doesnt_act_on_what_it_asked_before(example):
     expect_no_call_to_the_wet_court(club, worker)
 
 
+class DeafClub(services.Club):
+    """Hangs up on every call."""
+
+    def __init__(self, courts):
+        super().__init__(courts)
+        self.was_called = threading.Event()
+
+    def announce(self, call):
+        self.was_called.set()
+        raise ConnectionError
+
+
+def test_a_stop_reports_the_call_in_doubt_though_output_is_paused(example):
+    club = DeafClub(example["courts"])
+    worker = start(club, example, 4, stdout=paused_terminal())
+    club.was_called.wait(60)
+    time.sleep(0.5)
+    worker.terminate()
+    _, err = finish(worker)
+    assert worker.returncode == 1, (worker.returncode, err)
+    assert "unconfirmed: SF1 may have been called to Centre (Ann v Bea), as call 1\n" in err, err
+
+
 if __name__ == "__main__":
     example = json.loads((EXAMPLE / "day.json").read_text())
     test_a_whole_tournament_in_one_day(example)
     test_a_stop_reports_the_call_in_flight(example)
     test_a_paused_terminal_holds_no_call_back_until_the_rain(example)
     test_a_frozen_worker_doesnt_act_on_what_it_asked_before(example)
+    test_a_stop_reports_the_call_in_doubt_though_output_is_paused(example)
