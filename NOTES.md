@@ -24,6 +24,6 @@
 - If a feeder's result is withdrawn after the next match was called, the place stays with those who were called, so that match can still resume.
 - Nobody is called while the scoreboard lacks one of the file's courts, or while the announcer's list names a match or a court that the file doesn't have. So a court that has been used is taken out of play by closing it on the scoreboard.
 - A scoreboard is ignored if over 5 seconds have passed on the worker's clock since it was asked for, as after Ctrl-Z or a laptop's sleep.
-- While nobody takes its output, as after Ctrl-S, the worker waits and calls nobody. It then carries on from a fresh scoreboard.
+- While nobody takes its output, as after Ctrl-S, the worker waits and calls nobody. It then carries on from a fresh scoreboard. A closed pipe stops it, and a full disk doesn't.
 - A scoreboard whose `as_of` is before the last one's is ignored. If the scoring service's clock is put back a long way, start the worker again.
 - A file is refused if it has an unknown field, no court, a repeated court or match, a feeder of the other kind, someone who could have two places in one match, or two players or courts whose names differ only in case, spacing or invisible characters.

@@ -22,6 +22,7 @@ It ends when every match has a result, or at Ctrl-C, SIGTERM or SIGHUP, and then
 | 1 | Finished or stopped, with an unconfirmed call |
 | 2 | A mistake in the command line, the file or a setting |
 | 3 | `status` got no usable answer from a service |
+| 101 | A panic, or output was lost with no call in doubt, as on a full disk |
 
 ## The order of play
 example/day.json shows every field. List `courts` in order of preference, and `matches` in order of rank. A side is either its `players` or the `winner_of` an earlier match. Players are told apart by name, and `day` has to be new each day.

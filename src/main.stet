@@ -80,22 +80,25 @@ fn run(take view: Watch, local: Zone, poll: Duration) {
     is_reported(ended.ledger.unconfirmed) and succeeds == ended.ledger.unconfirmed.is_empty()
   }
 
+  // An ordinary print that nobody reads would keep a stop from being noticed.
+  claim never uses Console.print except [Narrator.speak]
+
   var voice = Narrator(local)
 
   // The report is made inside, where a repeated SIGTERM or a closed pipe can't cut it off.
   _ = sockets.until_signal([:int, :term, :hup], 5s, () => {
     ending = worker.run(edit view, edit voice, poll)
-    sign_off(ending, view.ledger.unconfirmed)
+    sign_off(edit voice, ending, view.ledger.unconfirmed)
   })
 
   if not view.ledger.unconfirmed.is_empty() { fail Failure.unconfirmed_call }
 }
 
-fn sign_off(ending: worker.Ending, unconfirmed: [Call]) {
+fn sign_off(edit voice: Narrator, ending: worker.Ending, unconfirmed: [Call]) {
   claim is_reported(unconfirmed)
 
   for call in unconfirmed { io.print_error(report.unconfirmed_line(call)) }
-  Console.print(match ending {
+  voice.finish(match ending {
     :day_over => "Every match has a result."
     :stopped => "Stopped. Run the same command to carry on."
   })

@@ -383,6 +383,18 @@ test "a stop reports each call that may have been announced" {
   })
 }
 
+test "a closed pipe stops the worker, which still reports its call in doubt" {
+  at_the_club(() => {
+    set_announcing(Behavior { response: :status(500) })
+    runner = start_command("run day.json")
+    wait(2s)
+    runner.close_output()
+    Peers.rain_on("Court 2")
+    expect runner.wait_for_exit(10s) == 1
+    expect runner.stderr().contains("unconfirmed: SF1 may have been called to Centre")
+  })
+}
+
 test "a call is shown as soon as it's confirmed, even if the scoring service then stalls" {
   at_the_club(() => {
     set_announcing(Behavior { response: :slow(2s) })

@@ -1,5 +1,7 @@
 // The running commentary: a line for the referee whenever something changes.
 import io
+import system { Stdout }
+import tasks
 import zone { Zone }
 import ./day { Day }
 import ./order { Name }
@@ -11,7 +13,7 @@ type Subject = court(Name) | fixture(Name)
 pub type Narrator {
   local: Zone,
   latest: Map<Subject, Text> = Map(),
-  unsaid: List<Text> = [],
+  unsaid: Text = "",
   troubles: List<Trouble> = [],
 }
 
@@ -33,13 +35,28 @@ pub fn Narrator.note(edit self, today: Day, is_calling: Bool) {
 
 fn Narrator.note_line(edit self, stamp: Str, subject: Subject, line: Text) {
   if @latest.get(subject) == line { return }
-  @unsaid.push("{stamp} {line}")
+  @unsaid.add("{stamp} {line}\n")
   @latest[subject] = line
 }
 
+// Prints what was noted. Unlike an ordinary print, it gives way to a stop if nobody is reading.
 pub fn Narrator.speak(edit self) {
-  for line in @unsaid { Console.print(line) }
+  if @unsaid.is_empty() { return }
+  io.write_stdout(@unsaid) catch e {
+    if e.reason is :canceled { return }
+
+    // This fails too, and so stops the worker at a closed pipe, or else sets its exit code.
+    Stdout.write(@unsaid)
+  }
+
   @unsaid.clear()
+}
+
+// After a stop, the last lines only wait a moment for their reader.
+pub fn Narrator.finish(edit self, last_line: Str) {
+  @unsaid.add("{last_line}\n")
+  @speak()
+  tasks.uncanceled(1s, () => @speak())
 }
 
 // Takes all of a round's troubles, and reports those that have begun or ended.

@@ -195,6 +195,15 @@ def test_a_stop_reports_the_call_in_doubt_though_output_is_paused(example):
     assert "unconfirmed: SF1 may have been called to Centre (Ann v Bea), as call 1\n" in err, err
 
 
+def test_a_full_disk_doesnt_stop_the_day(example):
+    with open("/dev/full", "w") as full:
+        club = services.Club(example["courts"])
+        worker = start(club, example, 5, stdout=full)
+    _, err = finish(worker)
+    assert len(club.results) == len(example["matches"]), club.results
+    assert (worker.returncode, err) == (101, "The program couldn't write its standard output.\n"), err
+
+
 if __name__ == "__main__":
     example = json.loads((EXAMPLE / "day.json").read_text())
     test_a_whole_tournament_in_one_day(example)
@@ -202,3 +211,4 @@ if __name__ == "__main__":
     test_a_paused_terminal_holds_no_call_back_until_the_rain(example)
     test_a_frozen_worker_doesnt_act_on_what_it_asked_before(example)
     test_a_stop_reports_the_call_in_doubt_though_output_is_paused(example)
+    test_a_full_disk_doesnt_stop_the_day(example)
