@@ -48,7 +48,7 @@ The highest-ranked match that's ready gets the first court that's open and empty
 **Nobody is wronged by a call** (src/harms.stet, src/places.stet). Each call is judged by the scoreboard and the list of calls that it was decided from.
 - Someone who was called to a match isn't called again until it has a result and they've rested, except to resume a match while that one is suspended. A walkover earns no rest.
 - Someone who has a place in a match but had no call to it, as when it was started by hand, also gets their rest after its result. If a corrected result gives them a place in a match that's being played, they aren't called elsewhere.
-- A call names the listed players or the feeders' winners. A match is only started once its feeders have results and their winners are known.
+- A call names the listed players or the feeders' winners, or those called before if a feeder's result was withdrawn. A match is only started once its feeders have results and their winners are known.
 - No new match is called while one is suspended.
 - The court is open, and no other match is being played on it.
 - A match is started only if it has no call and no result. It's called back only if it has no result, and its court is closed or has a higher count of stoppages than at its latest call.
@@ -59,21 +59,23 @@ The highest-ranked match that's ready gets the first court that's open and empty
 - The order in which a scoreboard lists its results and courts never changes the call.
 
 **The worker acts on those rules** (src/worker.stet, src/watch.stet, src/ledger.stet, src/main.stet).
-- A call is sent only in a round that has read the list of calls and after that the scoreboard, both without failing. It's the rules' choice for that scoreboard and the calls known by then. A round sends at most one, and sends it if one is due and neither read failed.
-- Only the announcer's replies go into the worker's list of calls. A scoreboard is accepted just if it has every court and is no older than the last.
+- A call is sent only in a round that has read the list of calls and after that the scoreboard, both without failing. It's the rules' choice for that scoreboard and the calls known by then. A round sends at most one, and sends it if one is due and neither read failed. It prints nothing first, so paused output can't hold a call up.
+- Only the announcer's replies go into the worker's list of calls. A scoreboard that comes in time is accepted just if it has every court and is no older than the last.
 - A call that was sent stays on the unconfirmed list until it's known which call has its number. When the worker stops, a line is printed for each call on that list, and `run` fails just if there are any.
 - The day is declared over only if every match has a result.
 - The worker only runs a file that has a court, unique match ids, sides of the right size, and each feeder listed earlier and of the same kind (src/order.stet). The other proofs say nothing of a file whose feeder isn't listed earlier.
 
 ## Where the proofs stop
-- They take the services' word. They assume that a scoreboard is current when it's sent, and that the announcer keeps its list and the first call for each number. See NOTES.md for a count of stoppages that falls.
-- They judge a call when it's decided, and not when it's heard. Rain can begin in between. That match then counts as suspended, and is called back.
+- They take the services' word. They assume that a scoreboard is current when it's sent, and that the announcer keeps its list and the first call for each number. NOTES.md says what happens if they don't, or if a count of stoppages falls.
+- They take a player to be an exact name. Someone who is listed as both José and Jose can be called to two courts.
+- They judge a call when it's decided, and not when it's heard. Rain can begin in between, and a stalled announcer can make that long. That match then counts as suspended, and is called back.
 - They're about one worker's run, and begin and end at the three requests in src/services.stet.
 - They don't rule out a panic or a wait that never ends. A worker that panics, is killed, or gets a second Ctrl-C before it has stopped lists no unconfirmed calls.
 
 ## What's only tested
 - That retries, restarts and a second worker call no match twice, against fake services with injected faults.
-- The requests, their JSON and their timeouts, and stopping at a signal.
+- The requests, their JSON and their timeouts, and ignoring a scoreboard that's read late.
+- Stopping at a signal, even while the output is paused.
 - The file's other checks, such as two spellings of a name or two places in one match, and that a good file is accepted.
 - The exit codes, and the wording of all that's printed, including the unconfirmed calls and why a match waits.
 
