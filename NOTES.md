@@ -1,17 +1,11 @@
 # Notes
 
 ## Open questions
-- May a match overtake a higher-ranked one that isn't ready? Here it may, so that no court stands idle. That holds even if the two share a player, whose higher-ranked match then waits longer.
-- May a suspended match change courts? Here it does, if its own is still closed and another is free. Otherwise one wet court would hold up every new match.
-- Does rest depend on the last match or on the next? Here it depends on the last: one period after singles, and one after doubles.
 - What if a court's count of stoppages falls, which the scoring service shouldn't allow? Here that isn't a stoppage, and the day goes on. But unless the count is put back, the next shower only returns it to the call's. Once that court reopens, its match then counts as playing, gets no call back and holds up no new match. So the referee is warned, on that match's line, but only until that shower. The cure would be for the scoreboard to say when each court last closed.
-- Should the scoreboard say which matches are on court? It doesn't, so the players of a match that's started by hand can be called elsewhere, and another match to their court. It would settle the next question too.
 - What does a withdrawn result mean? Here the match is unfinished again. So if its court has closed since it was called, its players are called back, even if the result was only taken down to be corrected.
 - What if a feeder's result is corrected after the next match has been played? Here the new winner takes over that match's result, and is called to the round after, with no warning. The worker could hold that place for the referee instead.
 - Are José and Jose one player, or O'Neil and O’Neil? Here names that differ in accents or punctuation are two players, who can be called at once. The file could be refused instead.
 - Should the worker warn of a scoreboard whose `as_of` has stopped moving? Here it's believed, so a match may be called to a court that has since closed, and the rest wait without a warning.
-- What if the announcer loses its list? A worker that's then started again calls every unfinished match a second time, with no warning. Only a copy saved by the worker would show that.
-- Should a call expire? Here one that the announcer sits on is announced however late, even to a court that has since closed. An expiry would have to be the announcer's job.
 
 ## Rules that must always hold
 1. Nobody is called while they're on another court.
@@ -23,7 +17,12 @@
 7. When the worker stops, the referee is told of every call that may or may not have been announced.
 
 ## Other rules
-- Every match has to go on court by the worker's call. One that's started by hand is unknown to the worker until it has a result, which then earns its players their rest.
+- A match overtakes a higher-ranked one that isn't ready, so that no court stands idle. That holds even if the two share a player, whose higher-ranked match then waits longer.
+- A suspended match changes courts if its own is still closed and another is free, so that one wet court doesn't hold up every new match.
+- Rest goes by the kind of the last match, and not of the next: one period after singles, and one after doubles.
+- Every match has to go on court by the worker's call. One that's started by hand is unknown to the worker until it has a result, which then earns its players their rest. Until then they can be called elsewhere, and another match to their court.
+- If the announcer loses its list, a worker that's then started again calls every unfinished match a second time, with no warning.
+- A call never expires. One that the announcer sits on is announced however late, even to a court that has since closed.
 - Rest doesn't carry over from another day's order of play. Results for matches that aren't in the file are ignored, but a malformed one makes the whole scoreboard unusable.
 - A suspension earns no rest. A suspended match still waits for a player who is in another match, or resting after one.
 - Calls go out one at a time, so one that the announcer keeps refusing holds up those behind it.
