@@ -72,6 +72,32 @@ test "a name is the same with another kind of space, with none, or in Turkish ca
     == "\"{name}\" and \"{other}\" look like the same player"
 }
 
+test "a name is the same without its accents or its punctuation" {
+  (name, other) = each(
+    ("José Núñez", "Jose Nunez"),
+    ("O'Neil", "O’Neil"),
+    ("O'Neil", "O`Neil"),
+    ("O'Neil", "O´Neil"),
+    ("Kaʻiulani", "Ka'iulani"),
+    ("I. Świątek-Jones", "i SWIATEK JONES"),
+    ("Nguyễn", "Nguyen"),
+    ("ジョン・リー", "ジョン リー"),
+  )
+  second = each(singles("M2", "Cat", other), doubles("M2", "Cat/{other}", "Dee/Eve"))
+  expect draw_complaint([singles("M1", name, "Bea"), second])
+    == "\"{name}\" and \"{other}\" look like the same player"
+}
+
+test "digits and other scripts' marks tell players apart, and punctuation tells courts apart" {
+  matches = [
+    singles("M1", "José", "Lee 1"),
+    singles("M2", "カトウ", "ガトウ"),
+    doubles("M3", "José/Lee 2", "राम/रमा"),
+    doubles("M4", "Łukasz/Lukasz", "Søren/Soren"),
+  ]
+  expect complaint(json.encode(order_of(["1-2", "12", "Café", "Cafe"], matches))) == "none"
+}
+
 // ## Every way to type a name
 
 // Each row has the ways to type one letter. I is the capital of both i and ı, so they share a row.
