@@ -113,9 +113,10 @@ const alphabet: List<List<Text>> = [
   ["1"],
 ]
 
-// The spaces and invisible characters that a name may have, up to 16 from each of Unicode's ranges.
+// The spaces and invisible characters that a name may have.
 const gaps: List<Text> = gaps_with("White_Space") + gaps_with("Default_Ignorable_Code_Point")
 
+// Takes up to 16 characters from each of the property's ranges.
 fn gaps_with(property: Str) -> List<Text> {
   ranges = unicode.property_ranges(property) else panic("no such property")
   var found = List<Text>()
@@ -144,23 +145,77 @@ fn typed(keys: [Keystroke]) -> Text {
   text
 }
 
-test "two names clash just if they have the same letters" (
+// The second name's keys, with as many of the first one's letters as are `kept`.
+fn retype(keys: [Keystroke; 3], other_keys: [Keystroke; 3], kept: Letter) -> [Keystroke; 3] {
+  var retyped = other_keys
+  for at in 0..min(kept, 3) { retyped[at].letter = keys[at].letter }
+  retyped
+}
+
+test "two courts clash just if they have the same letters" (
   keys: [Keystroke; 3],
   other_keys: [Keystroke; 3],
   kept: Letter,
 ) {
-  var retyped = other_keys
-  for at in 0..min(kept, 3) { retyped[at].letter = keys[at].letter }
+  retyped = retype(keys, other_keys, kept)
   (name, other) = (typed(keys), typed(retyped))
   is_same = keys.map(key => key.letter) == retyped.map(key => key.letter)
+  expect complaint(json.encode(order_of([name, other], [])))
+    == if is_same { "the court {other} is listed twice" } else { "none" }
+}
 
-  expect draw_complaint([singles("M1", name, "Bob"), singles("M2", "Cat", other)])
-    == if is_same and name != other {
+// None of these is the acute or the dot that some of the alphabet's letters have already.
+const accents: List<Text> = ["\u{300}", "\u{308}", "\u{323}", "\u{327}", "\u{328}\u{303}"]
+const punctuation: List<Text> = gaps_with("Punctuation") + ["`", "´", "ʼ", "ʻ", "−"]
+
+data Extras { accent: u8?, punctuation: u16?, is_composed: Bool }
+
+fn Extras.accent_text(self) -> Text {
+  if @accent is some(accent) { accents[Int(accent) % accents.size] } else { "" }
+}
+
+fn typed_with(keys: [Keystroke; 3], extras: [Extras; 3]) -> Text {
+  var text = ""
+  for at, extra in extras {
+    letter = typed([keys[at]]) + extra.accent_text()
+    text.add(if extra.is_composed { unicode.nfc(letter) } else { letter })
+    if extra.punctuation is some(sign) { text.add(punctuation[Int(sign) % punctuation.size]) }
+  }
+
+  text
+}
+
+// A Latin letter is read without its accents, and any other with its marks.
+fn reading(keys: [Keystroke; 3], extras: [Extras; 3]) -> List<Text> {
+  [0, 1, 2].map(at => match alphabet[keys[at].letter][0][..] {
+    "é" => "e"
+    "a" | "e" | "i" | "ss" => alphabet[keys[at].letter][0]
+    else => alphabet[keys[at].letter][0] + extras[at].accent_text()
+  })
+}
+
+test "two players clash just if their names read the same" (
+  keys: [Keystroke; 3],
+  other_keys: [Keystroke; 3],
+  kept: Letter,
+  extras: [Extras; 3],
+  other_extras: [Extras; 3],
+) {
+  retyped = retype(keys, other_keys, kept)
+  plain = [Extras { accent: none, punctuation: none, is_composed: false }; 3]
+  (added, other_added) = each((plain, plain), (extras, extras), (extras, other_extras))
+  (name, other) = (typed_with(keys, added), typed_with(retyped, other_added))
+
+  // These aren't read by `samples.side`, to which a slash means a pair.
+  matches = [("M1", name), ("M2", other)].map(((id, player)) => Fixture {
+    ..singles(id, "Bob", "Cat"),
+    sides: [:players([Name(player)]), samples.side("Bob")],
+  })
+
+  expect draw_complaint(matches)
+    == if reading(keys, added) == reading(retyped, other_added) and name != other {
       "\"{name}\" and \"{other}\" look like the same player"
     } else {
       "none"
     }
-
-  expect complaint(json.encode(order_of([name, other], [])))
-    == if is_same { "the court {other} is listed twice" } else { "none" }
 }
