@@ -4,7 +4,6 @@
 - What if a court's count of stoppages falls, which the scoring service shouldn't allow? Here that isn't a stoppage, and the day goes on. But unless the count is put back, the next shower only returns it to the call's. Once that court reopens, its match then counts as playing, gets no call back and holds up no new match. So the referee is warned, on that match's line, but only until that shower. The cure would be for the scoreboard to say when each court last closed.
 - What does a withdrawn result mean? Here the match is unfinished again. So if its court has closed since it was called, its players are called back, even if the result was only taken down to be corrected.
 - What if a feeder's result is corrected after the next match has been played? Here the new winner takes over that match's result, and is called to the round after, with no warning. The worker could hold that place for the referee instead.
-- Are José and Jose one player, or O'Neil and O’Neil? Here names that differ in accents or punctuation are two players, who can be called at once. The file could be refused instead.
 - Should the worker warn of a scoreboard whose `as_of` has stopped moving? Here it's believed, so a match may be called to a court that has since closed, and the rest wait without a warning.
 
 ## Rules that must always hold
@@ -15,6 +14,7 @@
 5. No match is called twice, whatever is retried or restarted. Only a stoppage earns it another call.
 6. The same events always produce the same calls: the highest-ranked match that's ready goes first.
 7. When the worker stops, the referee is told of every call that may or may not have been announced.
+8. A file that spells one player in two ways is never run. Two names are one player's if they differ only in case, spacing, invisible characters, punctuation or accents on Latin letters.
 
 ## Other rules
 - A match overtakes a higher-ranked one that isn't ready, so that no court stands idle. That holds even if the two share a player, whose higher-ranked match then waits longer.
@@ -32,4 +32,5 @@
 - A scoreboard is ignored if over 5 seconds have passed on the worker's clock since it was asked for, as after Ctrl-Z or a laptop's sleep.
 - While nobody takes its output, as after Ctrl-S, the worker waits and calls nobody. It then carries on from a fresh scoreboard. A closed pipe stops it, and a full disk doesn't.
 - A scoreboard whose `as_of` is before the last one's is ignored. If the scoring service's clock is put back a long way, start the worker again.
-- A file is refused if it has an unknown field, no court, a repeated court or match, a feeder of the other kind, someone who could have two places in one match, or two players or courts whose names differ only in case, spacing or invisible characters.
+- A file is refused if it has an unknown field, no court, a repeated court or match, a feeder of the other kind, someone who could have two places in one match, or two courts whose names differ only in case, spacing or invisible characters.
+- What people type for an apostrophe or a hyphen counts as punctuation in a player's name, as in O`Neil, O´Neil and Kaʻiulani. Other symbols, such as +, tell names apart.

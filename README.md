@@ -25,7 +25,9 @@ It ends when every match has a result, or at Ctrl-C, SIGTERM or SIGHUP, and then
 | 101 | A panic, or output was lost with no call in doubt, as on a full disk |
 
 ## The order of play
-example/day.json shows every field. List `courts` in order of preference, and `matches` in order of rank. A side is either its `players` or the `winner_of` an earlier match. Players are told apart by name, and `day` has to be new each day.
+example/day.json shows every field. List `courts` in order of preference, and `matches` in order of rank. A side is either its `players` or the `winner_of` an earlier match. `day` has to be new each day.
+
+Players are told apart by name, so a file is refused if two names differ only in case, spacing, invisible characters, punctuation or accents on Latin letters, as José and Jose do. Marks in other scripts still tell names apart. So do letters that Unicode doesn't split into a plain letter and an accent, such as Ł, ø, đ and æ: Łukasz and Lukasz are two players.
 
 The highest-ranked match that's ready gets the first court that's open and empty. A suspended match goes back to its own court, or if that's still closed, to the first free one that no other suspended match is waiting for.
 
@@ -67,7 +69,7 @@ The highest-ranked match that's ready gets the first court that's open and empty
 
 ## Where the proofs stop
 - They take the services' word. They assume that a scoreboard is current when it's sent, and that the announcer keeps its list and the first call for each number. NOTES.md says what happens if they don't, or if a count of stoppages falls.
-- They take a player to be an exact name. Someone who is listed as both José and Jose can be called to two courts.
+- They take a player to be an exact name. Someone who is listed as both Łukasz and Lukasz can be called to two courts.
 - They judge a call when it's decided, and not when it's heard. Rain can begin in between, and a stalled announcer can make that long. That match then counts as suspended, and is called back.
 - They're about one worker's run, and begin and end at the three requests in src/services.stet.
 - They don't rule out a panic or a wait that never ends. A worker that panics, is killed, or gets a second Ctrl-C before it has stopped lists no unconfirmed calls.

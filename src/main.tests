@@ -46,6 +46,16 @@ test "check sums up a good file, and says what's wrong with a bad one" {
   })
 }
 
+test "a file that spells a player in two ways is neither checked, shown nor run" {
+  command = each("check", "status", "run")
+  at_the_club(() => {
+    write_file("day.json", example.replace("Ann", "José Núñez").replace("Fay", "Jose Nunez"))
+    expect run_command("{command} day.json")
+      == failed_with(2, `"José Núñez" and "Jose Nunez" look like the same player`)
+    expect not Peers.was_asked
+  })
+}
+
 test "the services have to be named" {
   scenarios.run(main, autostart: false, files: [("day.json", example)], () => {
     expect run_command("status day.json") == failed_with(2, "SCORING_URL isn't set")
