@@ -10,6 +10,7 @@ pub shared type Club {
   pub board: Scoreboard,
   pub calls: List<Call> = [],
   pub was_asked: Bool = false,
+  raw_results: List<Text> = [],
 }
 
 pub fn Club.new(play: Order) -> Club { Club { play, board: samples.dry_board(play) } }
@@ -21,7 +22,7 @@ pub Club is Peers {
     @board.as_of = request.at
     if request.route.get(2) != @play.day { return FakeResponse { status: 404 } }
     match (request.peer[..], request.route) {
-      ("scoring", ["GET", "days", _, "scoreboard"]) => FakeResponse { body: json.encode(@board) }
+      ("scoring", ["GET", "days", _, "scoreboard"]) => FakeResponse { body: @board_json() }
       ("announcer", ["GET", "days", _, "calls"]) => {
         after = request.query.get("after")?.to_int() else return FakeResponse { status: 400 }
         FakeResponse { body: `{"calls":` + json.encode(@calls[after..]) + "}" }
@@ -35,6 +36,13 @@ pub Club is Peers {
       else => FakeResponse { status: 404 }
     }
   }
+}
+
+fn Club.board_json(self) -> Text {
+  written = json.encode(@board)
+  if @raw_results.is_empty() { return written }
+  comma = if @board.results.is_empty() { "" } else { "," }
+  written.replace(`"results":{`, `"results":{` + @raw_results.join(",") + comma)
 }
 
 // Checks the rules as the call is heard, however late that is.
@@ -77,6 +85,11 @@ pub fn Club.heard(self) -> Text {
 pub fn Club.finish(edit self, id: Str, winner: SideNumber, now: Moment) {
   @board.as_of = now
   samples.finish(edit @board, id, winner)
+}
+
+// Lists any JSON at all as a result, even under an id that has one already.
+pub fn Club.add_raw_result(edit self, id: Str, value: Str) {
+  @raw_results.push("{json.quote(id)}:{value}")
 }
 
 pub fn Club.rain_on(edit self, court: Str) { samples.rain_on(edit @board, court) }

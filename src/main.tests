@@ -100,6 +100,42 @@ test "a scoreboard has to list every court" {
   })
 }
 
+test "a result for a match that isn't in the file is ignored, whatever it holds" {
+  (id, value) = each(
+    ("X", `{"winner": 0}`),
+    ("X", "null"),
+    ("sf1", `{"winner": 1, "winner": "\ud83d", "ended_at": 1e999}`),
+    ("", "[".repeat(300) + "]".repeat(300)),
+    ("\n", "7"),
+  )
+  at_the_club(() => {
+    for _ in 0..each(1, 2) { Peers.add_raw_result(id, value) }
+    runner = start_command("run day.json")
+    wait(2s)
+    expect Peers.heard() == "start SF1 on Centre, start SF2 on Court 2"
+    expect runner.stderr() == ""
+  })
+}
+
+test "a malformed result for a match in the file stops the calls, and the match is named" {
+  (values, reason) = each(
+    ([`{"winner": 0}`][..], "winner: must be 1 to 2"),
+    ([`{"winner": 1}`][..], "ended_at: is needed"),
+    (["null"][..], "is null"),
+    ([`{"winner": 1, "ended_at": "2027-01-01T09:00:00Z"}`; 2][..], "appears twice"),
+  )
+  trouble = "trouble with the scoring service: its result for SF2 is malformed: {reason}"
+  at_the_club(() => {
+    for value in values { Peers.add_raw_result("SF2", value) }
+    expect run_command("status day.json") == failed_with(3, trouble)
+
+    runner = start_command("run day.json")
+    wait(20s)
+    expect Peers.heard() == ""
+    expect runner.stderr() == "09:00 {trouble}; will keep trying\n"
+  })
+}
+
 test "the announcer's calls have to fit the order of play" {
   good = first_call("SF1", "Centre", "Ann", "Bea")
   (call, reason) = each(
