@@ -117,6 +117,22 @@ test "a result for a match that isn't in the file is ignored, whatever it holds"
   })
 }
 
+test "any results outside the file leave the day just as it was" (
+  others: [(Text, json.Sample); 3],
+  winner: day.SideNumber?,
+) {
+  at_the_club(() => {
+    if winner is some(side) { Peers.finish("SF1", side, Clock.now()) }
+    alone = run_command("status day.json")
+    for (id, value) in others {
+      is_in_file = example_order().matches.any(fixture => fixture.id == id)
+      Peers.add_raw_result(if is_in_file { "{id} " } else { id }, value.tree().json())
+    }
+
+    expect run_command("status day.json") == alone and alone.exit_code == 0
+  })
+}
+
 test "a malformed result for a match in the file stops the calls, and the match is named" {
   (values, reason) = each(
     ([`{"winner": 0}`][..], "winner: must be 1 to 2"),

@@ -7,10 +7,11 @@ import ./schedule {
   nothing_is_suspended,
 }
 
-// Scoreboards are equal if they have the same results and courts, in whatever order.
-pub proof fn the_order_of_results_is_ignored(one: Day, other: Day, play: Order, calls: [Call]) {
+// Neither the order of a scoreboard's results and courts makes any difference, nor a result for a
+// match that isn't in the order of play.
+pub proof fn only_the_days_own_events_count(one: Day, other: Day, play: Order, calls: [Call]) {
   require mirrors(one, play, calls, one.board), mirrors(other, play, calls, other.board)
-  require one.board == other.board
+  require tell_the_same(one.board, other.board, play)
 
   claim next_call(one) == next_call(other)
 
@@ -41,7 +42,7 @@ proof fn readiness_agrees(one: Day, other: Day) {
 
 proof fn standings_agree(one: Day, other: Day, play: Order, calls: [Call]) {
   require mirrors(one, play, calls, one.board), mirrors(other, play, calls, other.board)
-  require one.board == other.board
+  require tell_the_same(one.board, other.board, play)
 
   claim agree(one, other)
 
@@ -62,7 +63,7 @@ proof fn places_agree(
   rank: Int,
   side: Int,
 ) {
-  require one == other
+  require tell_the_same(one, other, play)
   decreases rank
 
   claim place(play, calls, one, rank, side) == place(play, calls, other, rank, side)
@@ -74,8 +75,16 @@ proof fn places_agree(
   }
 }
 
+// Maps are equal if they have the same entries, in whatever order.
+spec fn tell_the_same(one: Scoreboard, other: Scoreboard, play: Order) -> Bool {
+  one.as_of == other.as_of and one.courts == other.courts and every fixture in play.matches {
+    one.results.get(fixture.id) == other.results.get(fixture.id)
+  }
+}
+
 spec fn agree(one: Day, other: Day) -> Bool {
-  one.board == other.board
+  one.board.as_of == other.board.as_of
+    and one.board.courts == other.board.courts
     and one.courts == other.courts
     and one.call_count == other.call_count
     and one.matches.size == other.matches.size
