@@ -15,6 +15,7 @@
 6. The same events always produce the same calls: the highest-ranked match that's ready goes first.
 7. When the worker stops, the referee is told of every call that may or may not have been announced.
 8. A file that spells one player in two ways is never run. Two names are one player's if they differ only in case, spacing, invisible characters, punctuation or accents on Latin letters.
+9. A result for a match outside the file never changes a call.
 
 ## Other rules
 - A match overtakes a higher-ranked one that isn't ready, so that no court stands idle. That holds even if the two share a player, whose higher-ranked match then waits longer.
@@ -23,7 +24,8 @@
 - Every match has to go on court by the worker's call. One that's started by hand is unknown to the worker until it has a result, which then earns its players their rest. Until then they can be called elsewhere, and another match to their court.
 - If the announcer loses its list, a worker that's then started again calls every unfinished match a second time, with no warning.
 - A call never expires. One that the announcer sits on is announced however late, even to a court that has since closed.
-- Rest doesn't carry over from another day's order of play. Results for matches that aren't in the file are ignored, but a malformed one makes the whole scoreboard unusable.
+- Rest doesn't carry over from another day's order of play.
+- A result for a match that isn't in the file is ignored, whatever JSON it holds. A malformed or repeated result for a match in the file makes the whole scoreboard unusable, and the message names that match.
 - A suspension earns no rest. A suspended match still waits for a player who is in another match, or resting after one.
 - Calls go out one at a time, so one that the announcer keeps refusing holds up those behind it.
 - If a feeder's result is corrected after the next match was called, there's no new call. Both the old winner and the new one count as being in that match, and a call back names the new one.

@@ -38,7 +38,7 @@ The highest-ranked match that's ready gets the first court that's open and empty
      "courts": {"Centre": {"is_open": true, "stoppages": 1}, "Court 2": {"is_open": false, "stoppages": 2}},
      "results": {"SF1": {"winner": 1, "ended_at": "2027-06-12T11:34:10Z", "is_walkover": false}}}
 
-`stoppages` goes up each time that a court closes, so even a shower between two polls is noticed. It must never go down. `winner` is side 1 or 2. `is_walkover` means that there was no play, and may be left out. Rest is measured from `ended_at` to `as_of`, and never by the worker's clock.
+`stoppages` goes up each time that a court closes, so even a shower between two polls is noticed. It must never go down. `winner` is side 1 or 2. `is_walkover` means that there was no play, and may be left out. Results for matches that aren't in the file are ignored, whatever they hold. Rest is measured from `ended_at` to `as_of`, and never by the worker's clock.
 
 **Announcer.** It keeps a numbered list of the day's calls, and must not lose it. `GET /days/DAY/calls?after=N` returns `{"calls": […]}`, with those above number N, in order. `PUT /days/DAY/calls/N` sends a call:
 
@@ -58,11 +58,11 @@ The highest-ranked match that's ready gets the first court that's open and empty
 **Matches are called, and in order** (src/progress.stet, src/schedule.stet, src/repeatable.stet).
 - If a new match could start, or a suspended one could resume, then it or one of higher rank is called. The court is chosen as described above.
 - Matches never wait on each other for good. If the courts are open and empty and everyone has rested, something is called, unless every match has a result.
-- The order in which a scoreboard lists its results and courts never changes the call.
+- The order in which a scoreboard lists its results and courts never changes the call, and nor does a result for a match that isn't in the file. That a malformed one is passed over is only tested.
 
 **The worker acts on those rules** (src/worker.stet, src/watch.stet, src/ledger.stet, src/main.stet).
 - A call is sent only in a round that has read the list of calls and after that the scoreboard, both without failing. It's the rules' choice for that scoreboard and the calls known by then. A round sends at most one, and sends it if one is due and neither read failed. It prints nothing first, so paused output can't hold a call up.
-- Only the announcer's replies go into the worker's list of calls. A scoreboard that comes in time is accepted just if it has every court and is no older than the last.
+- Only the announcer's replies go into the worker's list of calls. A scoreboard that comes in time is accepted just if its results can be read, it has every court, and it is no older than the last.
 - A call that was sent stays on the unconfirmed list until it's known which call has its number. When the worker stops, a line is printed for each call on that list, and `run` fails just if there are any.
 - The day is declared over only if every match has a result.
 - The worker only runs a file that has a court, unique match ids, sides of the right size, and each feeder listed earlier and of the same kind (src/order.stet). The other proofs say nothing of a file whose feeder isn't listed earlier.

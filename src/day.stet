@@ -22,13 +22,15 @@ pub Call is Json
 // `stoppages` is how many times the court has been closed today.
 pub data Court { is_open: Bool, stoppages: Size }
 
+pub Court is Json
+
 pub type SideNumber = Int where 1 <= it <= 2
 pub data Outcome { winner: SideNumber, ended_at: Moment, is_walkover: Bool = false }
 
+pub Outcome is Json
+
 // `as_of` is the only clock that the rules use, so that both ends of a rest are on the same one.
 pub data Scoreboard { as_of: Moment, courts: Map<Name, Court>, results: Map<Name, Outcome> }
-
-pub Scoreboard is Json
 
 // A match that's playing or suspended holds its latest call.
 pub type Phase = uncalled | playing(Call) | suspended(Call) | finished(Outcome)

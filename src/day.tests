@@ -1,3 +1,4 @@
+import ./bulletin { Bulletin }
 import ./samples { dry_board, finish, first_call, order_of, rain_on, reopen, side, singles }
 
 fn ladder() -> Order {
@@ -49,11 +50,12 @@ test "calls and scoreboards are written as README.md has them" {
   start = first_call("SF1", "Centre", "Ann", "Bea")
   expect json.encode(Call { ..start, number: 3, purpose: :resume, stoppages: 1 }) == sent
 
-  board = json.decode<Scoreboard>(
+  reply = json.decode<Bulletin>(
     `{"as_of": "1970-01-01T01:05:00+01:00", "courts": {"A": {"is_open": false, "stoppages": 2}}, "results": {`
       + `"M1": {"winner": 2, "ended_at": "1970-01-01T00:04:00Z"}, `
       + `"M2": {"winner": 1, "ended_at": "1970-01-01T00:03:00Z", "is_walkover": true}}}`
   )
+  board = reply.scoreboard(ladder())
   expect board.as_of == samples.at_minute(5)
   expect board.courts.get("A") == Court { is_open: false, stoppages: 2 }
   expect board.results.values() == [

@@ -1,6 +1,7 @@
 // The two services, as they behave on a good day. A scene adds the failures.
 import json
 import server/scenarios { FakeResponse, PeerRequest, Peers }
+import ./bulletin { Bulletin }
 import ./day { Call, Scoreboard, SideNumber }
 import ./order { Order }
 import ./samples
@@ -22,7 +23,9 @@ pub Club is Peers {
     @board.as_of = request.at
     if request.route.get(2) != @play.day { return FakeResponse { status: 404 } }
     match (request.peer[..], request.route) {
-      ("scoring", ["GET", "days", _, "scoreboard"]) => FakeResponse { body: @board_json() }
+      ("scoring", ["GET", "days", _, "scoreboard"]) => FakeResponse {
+        body: @board_json(request.at),
+      }
       ("announcer", ["GET", "days", _, "calls"]) => {
         after = request.query.get("after")?.to_int() else return FakeResponse { status: 400 }
         FakeResponse { body: `{"calls":` + json.encode(@calls[after..]) + "}" }
@@ -38,11 +41,10 @@ pub Club is Peers {
   }
 }
 
-fn Club.board_json(self) -> Text {
-  written = json.encode(@board)
-  if @raw_results.is_empty() { return written }
-  comma = if @board.results.is_empty() { "" } else { "," }
-  written.replace(`"results":{`, `"results":{` + @raw_results.join(",") + comma)
+pub fn Club.board_json(self, as_of: Moment) -> Text {
+  results = @board.results.map((id, outcome) => "{json.quote(id)}:{json.encode(outcome)}")
+  listed = json.RawJson.read_json("\{" + (@raw_results + results).join(",") + "}")
+  json.encode(Bulletin { as_of, courts: @board.courts, results: listed else panic("bad JSON") })
 }
 
 // Checks the rules as the call is heard, however late that is.

@@ -92,6 +92,16 @@ test "status says which service failed" {
   })
 }
 
+test "a scoreboard's results have to be an object" {
+  results = each("null", "[]")
+  at_the_club(() => {
+    body = Peers.board_json(Clock.now()).replace(`"results":{}`, `"results":` + results)
+    set_peer_behavior("scoring", Behavior { body })
+    expect run_command("status day.json")
+      == failed_with(3, "trouble with the scoring service: its results aren't a JSON object")
+  })
+}
+
 test "a scoreboard has to list every court" {
   at_the_club(() => {
     write_file("day.json", example.replace("Court 2", "Court Two"))
@@ -346,7 +356,7 @@ test "a match that another worker calls back between the two reads isn't called 
 
 test "a scoreboard from before the rain is ignored" {
   at_the_club(() => {
-    dry = json.encode(day.Scoreboard { ..Peers.board, as_of: Clock.now() - 1m })
+    dry = Peers.board_json(Clock.now() - 1m)
     Peers.rain_on("Centre")
     Peers.rain_on("Court 2")
     runner = start_command("run day.json")

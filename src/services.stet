@@ -4,7 +4,8 @@ import error
 import json { Json }
 import settings
 import web
-import ./day { Call, Scoreboard }
+import ./bulletin { Bulletin }
+import ./day { Call }
 import ./order { DayId }
 
 const timeout: Duration = 5s
@@ -22,13 +23,13 @@ fn client_for(url: Url) -> web.Client {
 }
 
 // One request covers every court, so that a result is never seen without the rain that came first.
-pub fn Services.scoreboard(self, day_id: DayId) -> Scoreboard {
+pub fn Services.scoreboard(self, day_id: DayId) -> Bulletin {
   asked_at = Clock.now()
-  board = @scoring.get_json<Scoreboard>("/days/{day_id}/scoreboard")
+  reply = @scoring.get_json<Bulletin>("/days/{day_id}/scoreboard")
 
   // The client's timeout misses time that the worker spent frozen, or that its machine slept.
   if Clock.now() - asked_at > timeout { fail error.other("its scoreboard was read too late") }
-  board
+  reply
 }
 
 data CallList is Json { calls: List<Call> }

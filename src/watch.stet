@@ -1,5 +1,6 @@
 // What the worker has learned from the services. A reply that fails or makes no sense leaves what
 // was known before.
+import ./bulletin { Bulletin }
 import ./day { Call, Day, Scoreboard }
 import ./ledger { Ledger }
 import ./order { Order, is_playable }
@@ -46,7 +47,7 @@ pub fn Watch.refresh(edit self) -> List<Trouble> {
   claim Services.announce never called
   claim result.is_empty() == not (Watch.read_calls failed _ or Watch.read_board failed _)
   claim if result.is_empty() { @has_read_calls and has_caught_up(old @ledger, @ledger) }
-  claim if result.is_empty() { is_latest_reply(@board) }
+  claim if result.is_empty() { @board is some(kept) and is_latest_reply(kept, @play) }
 
   var troubles = List<Trouble>()
   @read_calls() catch e {
@@ -94,14 +95,17 @@ fn Watch.read_calls(edit self) {
 }
 
 fn Watch.read_board(edit self) {
-  // A scoreboard is accepted just if it lists every court, and is no older than the last one.
+  // A scoreboard is accepted just if its results can be read, it lists every court, and it's no
+  // older than the last one.
   claim succeeds
-    == (last Services.scoreboard returned board
-      and (every court in @play.courts { board.courts.has(court) })
-      and if old @board is some(known) { known.as_of <= board.as_of })
-  claim if succeeds { is_latest_reply(@board) } else { identical(self, old self) }
+    == (last Services.scoreboard returned reply
+      and not (Bulletin.scoreboard failed _)
+      and (every court in @play.courts { reply.courts.has(court) })
+      and if old @board is some(known) { known.as_of <= reply.as_of })
+  claim if succeeds { @board is some(kept) and is_latest_reply(kept, @play) }
+  claim if fails { identical(self, old self) }
 
-  board = @services.scoreboard(@play.day)
+  board = @services.scoreboard(@play.day).scoreboard(@play)
   if @play.courts.first_where(court => not board.courts.has(court)) is some(court) {
     fail BadBoard.lacks_court(court)
   }
@@ -118,8 +122,13 @@ spec fn has_caught_up(earlier: Ledger, later: Ledger) -> Bool {
     and later.announced == earlier.announced + news
 }
 
-spec fn is_latest_reply(board: Scoreboard?) -> Bool {
-  last Services.scoreboard returned given and board is some(kept) and identical(kept, given)
+// It's what was read, for this order of play, from the scoring service's latest reply.
+pub spec fn is_latest_reply(board: Scoreboard, play: Order) -> Bool {
+  last Services.scoreboard returned given
+    and last Bulletin.scoreboard(reply, read_for) returned read
+    and identical(reply, given)
+    and read_for == play
+    and identical(board, read)
 }
 
 type BadBoard = lacks_court(Text) | stale

@@ -7,7 +7,7 @@ import ./day { Day }
 import ./narrator { Narrator }
 import ./schedule
 import ./services { Services }
-import ./watch { Trouble, Watch }
+import ./watch { Trouble, Watch, is_latest_reply }
 
 type Next = carry_on | pause | finish
 
@@ -36,11 +36,10 @@ fn round(edit view: Watch, edit voice: Narrator) -> Next {
   claim before Services.announce(_, _, call) {
     last Services.calls_after(_, _, known) returned news
       and known == (old view).ledger.announced.size
-      and last Services.scoreboard returned given
       and last Day.new(play, calls, board) returned today
       and play == (old view).play
       and calls == (old view).ledger.announced + news
-      and identical(board, given)
+      and is_latest_reply(board, play)
       and schedule.next_call(today) == call
   }
 
@@ -63,8 +62,7 @@ fn round(edit view: Watch, edit voice: Narrator) -> Next {
     or Watch.read_board failed _
     or (last Day.new(_, calls, board) returned today
       and calls == view.ledger.announced
-      and last Services.scoreboard returned given
-      and identical(board, given)
+      and is_latest_reply(board, view.play)
       and schedule.next_call(today) is none)
 
   // The worker doesn't leave while a match is still to be played.
