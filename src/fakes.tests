@@ -12,6 +12,7 @@ pub shared type Club {
   pub calls: List<Call> = [],
   pub was_asked: Bool = false,
   raw_results: List<Text> = [],
+  held_at: Moment? = none,
 }
 
 pub fn Club.new(play: Order) -> Club { Club { play, board: samples.dry_board(play) } }
@@ -24,7 +25,7 @@ pub Club is Peers {
     if request.route.get(2) != @play.day { return FakeResponse { status: 404 } }
     match (request.peer[..], request.route) {
       ("scoring", ["GET", "days", _, "scoreboard"]) => FakeResponse {
-        body: @board_json(request.at),
+        body: @board_json(@held_at else request.at),
       }
       ("announcer", ["GET", "days", _, "calls"]) => {
         after = request.query.get("after")?.to_int() else return FakeResponse { status: 400 }
@@ -92,6 +93,16 @@ pub fn Club.finish(edit self, id: Str, winner: SideNumber, now: Moment) {
 // Lists any JSON at all as a result, even under an id that has one already.
 pub fn Club.add_raw_result(edit self, id: Str, value: Str) {
   @raw_results.push("{json.quote(id)}:{value}")
+}
+
+pub fn Club.clear_raw_results(edit self) { @raw_results.clear() }
+
+// The scoreboard's clock stands at this time from now on.
+pub fn Club.hold_clock(edit self, as_of: Moment) { @held_at = as_of }
+
+pub fn Club.change_order(edit self, play: Order) {
+  @play = play
+  @board = samples.dry_board(play)
 }
 
 pub fn Club.rain_on(edit self, court: Str) { samples.rain_on(edit @board, court) }

@@ -9,7 +9,7 @@ import server/scenarios {
 }
 import ./day
 import ./fakes { Club }
-import ./samples { first_call }
+import ./samples { first_call, order_of, singles }
 
 const example: [u8] = embed "../example/day.json"
 
@@ -29,6 +29,16 @@ fn at_the_club_in(time_zone: Str, scene: fn()) {
     "ANNOUNCER_URL={peer_address("announcer")}",
   ]
   scenarios.run(main, autostart: false, settings: variables, files: [("day.json", example)], scene)
+}
+
+// Takes the place of the example, in day.json and at the services.
+fn use_order(play: Order) {
+  write_file("day.json", json.encode(play))
+  Peers.change_order(play)
+}
+
+fn two_matches_on_one_court() -> Order {
+  order_of(["A"], [singles("M1", "Ann", "Bea"), singles("M2", "Cat", "Dee")])
 }
 
 fn failed_with(exit_code: Int, message: Str) -> CommandResult {
@@ -384,6 +394,55 @@ test "whenever the machine sleeps during the reads, the call allows for the rain
     Peers.rain_on("Centre")
     wait(20s)
     expect Peers.heard() == "start SF1 on Court 2"
+  })
+}
+
+// ## A scoreboard whose clock stops
+
+const stopped_clock: Str =
+  "trouble with the scoring service: its clock has stopped; will keep trying"
+
+test "a scoreboard whose clock has stood for over a minute is unusable until it moves" {
+  at_the_club(() => {
+    use_order(two_matches_on_one_court())
+    ten = Clock.now() + 1h
+    Peers.hold_clock(ten)
+    runner = start_command("run day.json --poll 5s")
+    wait(50s)
+    expect Peers.heard() == "start M1 on A" and runner.stderr() == ""
+
+    wait(20s)
+    expect runner.stderr() == "09:01 {stopped_clock}\n"
+
+    Peers.finish("M1", 1, ten)
+    wait(1m)
+    expect Peers.heard() == "start M1 on A"
+    expect run_command("status day.json").stdout.lines().has("M2: ready to be called")
+
+    Peers.hold_clock(ten - 1s)  // It has to move forward.
+    wait(10s)
+    Peers.hold_clock(ten + 1s)
+    wait(10s)
+    expect Peers.heard() == "start M1 on A, start M2 on A"
+    expect runner.stderr().lines()
+      == ["09:01 {stopped_clock}", "09:02 the scoring service is answering again"]
+  })
+}
+
+test "putting the worker's date back neither hides a stopped clock nor excuses one" {
+  (first_move, pause) = each((-1h, 70s), (1h, 10s))
+  at_the_club(() => {
+    use_order(two_matches_on_one_court())
+    Peers.hold_clock(Clock.now())
+    runner = start_command("run day.json")
+    wait(2s)
+    move_clock(first_move)
+    wait(pause)
+    move_clock(-1h)
+    Peers.finish("M1", 1, Clock.now())
+    wait(10s)
+    expect Peers.heard() == "start M1 on A"
+    expect runner.stderr().lines().map(line => line[6..]) == [stopped_clock]
   })
 }
 
