@@ -446,6 +446,47 @@ test "putting the worker's date back neither hides a stopped clock nor excuses o
   })
 }
 
+type Tick = Int where 0 <= it < 4
+
+data Poll { tick: Tick?, is_malformed: Bool, is_after_sleep: Bool }
+
+// The court is cleared before each poll, so that a call is due if the scoreboard can be used. Its
+// clock stands, or jumps either way, and even a reply that's refused shows what time it has.
+test "whatever the scoreboard's clock does, calls go out just while it hasn't stood for a minute" (
+  polls: [Poll; 12],
+) {
+  at_the_club(() => {
+    use_order(order_of(["A"], List.filled_by(13, at => singles("M{at}", "P{at}", "Q{at}"))))
+    start = Clock.now()
+    var tick = 0, seconds = 0, first_given = Map<Int, Int>(), lowest_usable = 0, call_count = 0
+    for at, poll in polls {
+      tick = poll.tick else tick
+      Peers.hold_clock(start + 1s * tick)
+      Peers.clear_raw_results()
+      if poll.is_malformed { Peers.add_raw_result("M12", "null") }
+      Peers.finish_all(start)
+      if poll.is_after_sleep {
+        move_clock(30s)
+        seconds += 30
+      }
+
+      if at == 0 { _ = start_command("run day.json --poll 25s") }
+      wait(if at == 0 { 10s } else { 25s })
+      seconds += 25
+      if seconds - first_given.get_or_insert(tick, seconds) > 60 {
+        lowest_usable = max(lowest_usable, tick + 1)
+      }
+
+      if tick >= lowest_usable and not poll.is_malformed {
+        lowest_usable = tick
+        call_count += 1
+      }
+
+      expect Peers.calls.size == call_count
+    }
+  })
+}
+
 // ## Retrying and stopping
 
 // Reading the list of calls still works.
