@@ -4,7 +4,6 @@
 - What if a court's count of stoppages falls, which the scoring service shouldn't allow? Here that isn't a stoppage, and the day goes on. But unless the count is put back, the next shower only returns it to the call's. Once that court reopens, its match then counts as playing, gets no call back and holds up no new match. So the referee is warned, on that match's line, but only until that shower. The cure would be for the scoreboard to say when each court last closed.
 - What does a withdrawn result mean? Here the match is unfinished again. So if its court has closed since it was called, its players are called back, even if the result was only taken down to be corrected.
 - What if a feeder's result is corrected after the next match has been played? Here the new winner takes over that match's result, and is called to the round after, with no warning. The worker could hold that place for the referee instead.
-- Should the worker warn of a scoreboard whose `as_of` has stopped moving? Here it's believed, so a match may be called to a court that has since closed, and the rest wait without a warning.
 
 ## Rules that must always hold
 1. Nobody is called while they're on another court.
@@ -16,6 +15,7 @@
 7. When the worker stops, the referee is told of every call that may or may not have been announced.
 8. A file that spells one player in two ways is never run. Two names are one player's if they differ only in case, spacing, invisible characters, punctuation or accents on Latin letters.
 9. A result for a match outside the file never changes a call.
+10. Nobody is called from a scoreboard whose clock has been seen standing for over a minute.
 
 ## Other rules
 - A match overtakes a higher-ranked one that isn't ready, so that no court stands idle. That holds even if the two share a player, whose higher-ranked match then waits longer.
@@ -33,6 +33,7 @@
 - Nobody is called while the scoreboard lacks one of the file's courts, or while the announcer's list names a match or a court that the file doesn't have. So a court that has been used is taken out of play by closing it on the scoreboard.
 - A scoreboard is ignored if over 5 seconds have passed on the worker's clock since it was asked for, as after Ctrl-Z or a laptop's sleep.
 - While nobody takes its output, as after Ctrl-S, the worker waits and calls nobody. It then carries on from a fresh scoreboard. A closed pipe stops it, and a full disk doesn't.
+- The minute that `as_of` may stand runs from the first reply that had it, even one that was refused for a missing court or a malformed result. Time that the worker spent frozen or its machine asleep counts, and so does putting its date forward. Results that come while the clock is stopped aren't shown until it moves.
 - A scoreboard whose `as_of` is before the last one's is ignored. If the scoring service's clock is put back a long way, start the worker again.
 - A file is refused if it has an unknown field, no court, a repeated court or match, a feeder of the other kind, someone who could have two places in one match, or two courts whose names differ only in case, spacing or invisible characters.
 - What people type for an apostrophe or a hyphen counts as punctuation in a player's name, as in O`Neil, O´Neil and Kaʻiulani. Other symbols, such as +, tell names apart.

@@ -40,6 +40,8 @@ The highest-ranked match that's ready gets the first court that's open and empty
 
 `stoppages` goes up each time that a court closes, so even a shower between two polls is noticed. It must never go down. `winner` is side 1 or 2. `is_walkover` means that there was no play, and may be left out. Results for matches that aren't in the file are ignored, whatever they hold. Rest is measured from `ended_at` to `as_of`, and never by the worker's clock.
 
+`as_of` has to keep moving, even when nothing happens. Once `run` has been given the same one for over 60 seconds of its own clock, it says that the service's clock has stopped, and calls nobody until `as_of` moves forward. A restart begins that minute again, and `status`, which asks only once, can't tell.
+
 **Announcer.** It keeps a numbered list of the day's calls, and must not lose it. `GET /days/DAY/calls?after=N` returns `{"calls": […]}`, with those above number N, in order. `PUT /days/DAY/calls/N` sends a call:
 
     {"number": 3, "match_id": "SF1", "purpose": "resume", "court": "Centre", "sides": [["Ann"], ["Bea"]], "stoppages": 1}
@@ -62,7 +64,8 @@ The highest-ranked match that's ready gets the first court that's open and empty
 
 **The worker acts on those rules** (src/worker.stet, src/watch.stet, src/ledger.stet, src/main.stet).
 - A call is sent only in a round that has read the list of calls and after that the scoreboard, both without failing. It's the rules' choice for that scoreboard and the calls known by then. A round sends at most one, and sends it if one is due and neither read failed. It prints nothing first, so paused output can't hold a call up.
-- Only the announcer's replies go into the worker's list of calls. A scoreboard that comes in time is accepted just if its results can be read, it has every court, and it is no older than the last.
+- Only the announcer's replies go into the worker's list of calls. A scoreboard that comes in time is accepted just if its clock hasn't stopped, its results can be read, it has every court, and it is no older than the last.
+- No call is sent from a scoreboard whose `as_of` is on record as first given over 60 seconds before, or is no later than one that was found to have stopped (src/pulse.stet). That the record is kept from one round to the next is only tested.
 - A call that was sent stays on the unconfirmed list until it's known which call has its number. When the worker stops, a line is printed for each call on that list, and `run` fails just if there are any.
 - The day is declared over only if every match has a result.
 - The worker only runs a file that has a court, unique match ids, sides of the right size, and each feeder listed earlier and of the same kind (src/order.stet). The other proofs say nothing of a file whose feeder isn't listed earlier.

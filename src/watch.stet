@@ -4,6 +4,7 @@ import ./bulletin { Bulletin }
 import ./day { Call, Day, Scoreboard }
 import ./ledger { Ledger }
 import ./order { Order, is_playable }
+import ./pulse { Instant, Pulse }
 import ./services { Services }
 
 pub table Service | title: Str {
@@ -21,6 +22,7 @@ pub type Watch {
   pub readonly play: Order,
   services: Services,
   pub readonly ledger: Ledger,
+  pub readonly pulse: Pulse,
   has_read_calls: Bool = false,
   board: Scoreboard? = none,
 }
@@ -29,7 +31,7 @@ pub type Watch {
 pub fn Watch.new(play: Order, services: Services) -> Watch {
   proved require is_playable(play)
 
-  Watch { play, services, ledger: Ledger() }
+  Watch { play, services, ledger: Ledger(), pulse: Pulse() }
 }
 
 // Returns none until both services have answered.
@@ -48,6 +50,7 @@ pub fn Watch.refresh(edit self) -> List<Trouble> {
   claim result.is_empty() == not (Watch.read_calls failed _ or Watch.read_board failed _)
   claim if result.is_empty() { @has_read_calls and has_caught_up(old @ledger, @ledger) }
   claim if result.is_empty() { @board is some(kept) and is_latest_reply(kept, @play) }
+  claim if result.is_empty() { is_running(old @pulse) }
 
   var troubles = List<Trouble>()
   @read_calls() catch e {
@@ -95,23 +98,30 @@ fn Watch.read_calls(edit self) {
 }
 
 fn Watch.read_board(edit self) {
-  // A scoreboard is accepted just if its results can be read, it lists every court, and it's no
-  // older than the last one.
+  // A scoreboard is accepted just if its clock is running, its results can be read, it lists every
+  // court, and it's no older than the last one.
   claim succeeds
     == (last Services.scoreboard returned reply
+      and is_running(old @pulse)
       and not (Bulletin.scoreboard failed _)
       and (every court in @play.courts { reply.courts.has(court) })
       and if old @board is some(known) { known.as_of <= reply.as_of })
   claim if succeeds { @board is some(kept) and is_latest_reply(kept, @play) }
-  claim if fails { identical(self, old self) }
+  claim if fails { identical(self, Watch { ..old self, pulse: @pulse }) }
 
-  board = @services.scoreboard(@play.day).scoreboard(@play)
+  // Even a scoreboard that's about to be refused shows how long the clock has stood.
+  reply = @services.scoreboard(@play.day)
+  @pulse.note(reply.as_of, Instant.now())
+  if @pulse.has_stopped(reply.as_of) { fail BadBoard.stopped }
+
+  board = reply.scoreboard(@play)
   if @play.courts.first_where(court => not board.courts.has(court)) is some(court) {
     fail BadBoard.lacks_court(court)
   }
 
   // An old scoreboard could show a dry court after the rain has been seen.
   if @board is some(known) and board.as_of < known.as_of { fail BadBoard.stale }
+  @pulse.forget_before(board.as_of)
   @board = board
 }
 
@@ -131,13 +141,22 @@ pub spec fn is_latest_reply(board: Scoreboard, play: Order) -> Bool {
     and identical(board, read)
 }
 
-type BadBoard = lacks_court(Text) | stale
+// The latest reply's `as_of` hasn't stood for over a minute, and is past any that has.
+pub spec fn is_running(earlier: Pulse) -> Bool {
+  last Services.scoreboard returned reply
+    and last Instant.now returned now
+    and not earlier.has_stood(reply.as_of, now)
+    and not earlier.has_stopped(reply.as_of)
+}
+
+type BadBoard = lacks_court(Text) | stale | stopped
 
 BadBoard is Shown {
   fn text(self) -> Text {
     match self {
       :lacks_court(court) => "its scoreboard doesn't list {court}"
       :stale => "its scoreboard is older than the last one"
+      :stopped => "its clock has stopped"
     }
   }
 }

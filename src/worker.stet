@@ -7,7 +7,7 @@ import ./day { Day }
 import ./narrator { Narrator }
 import ./schedule
 import ./services { Services }
-import ./watch { Trouble, Watch, is_latest_reply }
+import ./watch { Trouble, Watch, is_latest_reply, is_running }
 
 type Next = carry_on | pause | finish
 
@@ -47,6 +47,9 @@ fn round(edit view: Watch, edit voice: Narrator) -> Next {
   claim before Services.announce(_, _, _) {
     after Services.calls_after returned _ { Services.scoreboard returned _ }
   }
+
+  // Nobody is called from a scoreboard whose clock has been seen to stop.
+  claim before Services.announce(_, _, _) { is_running((old view).pulse) }
 
   // Nothing is printed before the call has gone, since a print waits for as long as nobody reads.
   claim before Services.announce(_, _, _) {
