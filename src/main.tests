@@ -397,6 +397,41 @@ test "whenever the machine sleeps during the reads, the call allows for the rain
   })
 }
 
+// ## Corrections
+
+// The latest line that `run` printed for a match, without its time.
+fn latest_line(output: Str, id: Str) -> Text {
+  line = output.lines().last_where(line => line[6..].starts_with("{id}: ")) else return "none"
+  line[6..]
+}
+
+fn status_has(line: Str) -> Bool { run_command("status day.json").stdout.lines().has(line) }
+
+test "a called match says that its place has changed, when its feeder is corrected" {
+  ladder = [singles("M1", "Ann", "Bea"), singles("M2", ">M1", "Cat"), singles("M3", ">M2", "Dee")]
+  at_the_club(() => {
+    use_order(order_of(["A", "B"], ladder))
+    runner = start_command("run day.json --poll 5m")
+    wait(1h)
+    first_ended_at = Clock.now()
+    Peers.finish("M1", 1, first_ended_at)
+    wait(70m)
+    expect latest_line(runner.stdout(), "M2") == "M2: called to A (Ann v Cat)"
+
+    Peers.finish("M1", 2, first_ended_at)
+    wait(20m)
+    playing = "M2: called to A (Ann v Cat); place changed from Ann to Bea since the call"
+    expect latest_line(runner.stdout(), "M2") == playing and status_has(playing)
+    expect Peers.heard() == "start M1 on A, start M2 on A"
+
+    Peers.finish("M2", 1, Clock.now())
+    wait(61m)
+    finished = "M2: won by Bea; place changed from Ann to Bea since the call"
+    expect latest_line(runner.stdout(), "M2") == finished and status_has(finished)
+    expect latest_line(runner.stdout(), "M3") == "M3: called to A (Bea v Dee)"
+  })
+}
+
 // ## A scoreboard whose clock stops
 
 const stopped_clock: Str =

@@ -45,6 +45,28 @@ test "a walkover can go to a side that isn't known yet" {
   expect lines(Day(play, [], board))[1] == "M2: won by the winner of M1 in a walkover"
 }
 
+test "a suspended match shows each pair that has changed, but not one that's only reordered" {
+  play = order_of(
+    ["A"],
+    [
+      doubles("M1", "Ann/Eve", "Bea/Fay"),
+      doubles("M2", "Cat/Gil", "Dee/Hal"),
+      doubles("M3", ">M1", ">M2"),
+    ],
+  )
+  call = Call { ..first_call("M3", "A", "Ann", "Cat"), sides: [["Eve", "Ann"], ["Cat", "Gil"]] }
+  var board = dry_board(play)
+  rain_on(edit board, "A")
+  for id in ["M1", "M2"] { finish(edit board, id, 1, is_walkover: true) }
+  expect lines(Day(play, [call], board))[2] == "M3: suspended on A, waiting for a court"
+
+  for id in ["M2", "M1"] { finish(edit board, id, 2, is_walkover: true) }
+  expect lines(Day(play, [call], board))[2]
+    == "M3: suspended on A, waiting for a court"
+      + "; place changed from Eve/Ann to Bea/Fay since the call"
+      + "; place changed from Cat/Gil to Dee/Hal since the call"
+}
+
 test "any time can be shown" (moment: Moment) {
   expect clock_text(moment, Zone.new_utc()).size == 5
 }
