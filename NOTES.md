@@ -3,7 +3,6 @@
 ## Open questions
 - What if a court's count of stoppages falls, which the scoring service shouldn't allow? Here that isn't a stoppage, and the day goes on. But unless the count is put back, the next shower only returns it to the call's. Once that court reopens, its match then counts as playing, gets no call back and holds up no new match. So the referee is warned, on that match's line, but only until that shower. The cure would be for the scoreboard to say when each court last closed.
 - What does a withdrawn result mean? Here the match is unfinished again. So if its court has closed since it was called, its players are called back, even if the result was only taken down to be corrected.
-- What if a feeder's result is corrected after the next match has been played? Here the new winner takes over that match's result, and is called to the round after, with no warning. The worker could hold that place for the referee instead.
 
 ## Rules that must always hold
 1. Nobody is called while they're on another court.
@@ -14,7 +13,7 @@
 6. The same events always produce the same calls: the highest-ranked match that's ready goes first.
 7. When the worker stops, the referee is told of every call that may or may not have been announced.
 8. A file that spells one player in two ways is never run. Two names are one player's if they differ only in case, spacing, invisible characters, punctuation or accents on Latin letters.
-9. A result for a match outside the file never changes a call.
+9. Neither a warning nor a result for a match outside the file ever changes a call.
 10. Nobody is called from a scoreboard whose clock has been seen standing for over a minute.
 
 ## Other rules
@@ -28,7 +27,8 @@
 - A result for a match that isn't in the file is ignored, whatever JSON it holds. A malformed or repeated result for a match in the file makes the whole scoreboard unusable, and the message names that match.
 - A suspension earns no rest. A suspended match still waits for a player who is in another match, or resting after one.
 - Calls go out one at a time, so one that the announcer keeps refusing holds up those behind it.
-- If a feeder's result is corrected after the next match was called, there's no new call. Both the old winner and the new one count as being in that match, and a call back names the new one.
+- If a feeder's result is corrected after the next match was called, there's no new call. Both the old winner and the new one count as being in that match, and a call back names the new one. The new one keeps the place and its result, since a correction is nearly always a keying slip.
+- A place has changed only if it has other players than were called, and not if a pair is listed the other way round.
 - If a feeder's result is withdrawn after the next match was called, the place stays with those who were called, so that match can still resume.
 - Nobody is called while the scoreboard lacks one of the file's courts, or while the announcer's list names a match or a court that the file doesn't have. So a court that has been used is taken out of play by closing it on the scoreboard.
 - A scoreboard is ignored if over 5 seconds have passed on the worker's clock since it was asked for, as after Ctrl-Z or a laptop's sleep.

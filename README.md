@@ -31,6 +31,10 @@ Players are told apart by name, so a file is refused if two names differ only in
 
 The highest-ranked match that's ready gets the first court that's open and empty. A suspended match goes back to its own court, or if that's still closed, to the first free one that no other suspended match is waiting for.
 
+## Warnings
+A match's line ends with any of these, in this order. They never change a call.
+- `; place changed from Ann to Bea since the call`, in `run` and `status`, while a side's players aren't those that the match's latest call named, as after a feeder's result is corrected. Bea keeps the place, and the match's result if it has one.
+
 ## The services
 **Scoring.** `GET /days/DAY/scoreboard` returns every court and all the day's results, as of one moment:
 

@@ -40,7 +40,7 @@ pub type Phase = uncalled | playing(Call) | suspended(Call) | finished(Outcome)
 pub data Standing { id: Name, sides: [Side; 2], players: List<Name>, phase: Phase, rest: Duration }
 
 // `matches` is in order of rank, and `courts` in order of preference.
-pub data Day { matches: List<Standing>, courts: List<Name>, board: Scoreboard, call_count: Size }
+pub data Day { matches: List<Standing>, courts: List<Name>, board: Scoreboard, calls: List<Call> }
 
 pub fn Day.new(play: Order, calls: [Call], board: Scoreboard) -> Day {
   claim mirrors(result, play, calls, board)
@@ -63,12 +63,12 @@ pub fn Day.new(play: Order, calls: [Call], board: Scoreboard) -> Day {
     })
   }
 
-  Day { matches, courts: play.courts, board, call_count: calls.size }
+  Day { matches, courts: play.courts, board, calls }
 }
 
 pub spec fn mirrors(today: Day, play: Order, calls: [Call], board: Scoreboard) -> Bool {
   identical(today.board, board)
-    and today.call_count == calls.size
+    and today.calls == calls
     and today.courts == play.courts
     and today.matches.size == play.matches.size
     and every at, fixture in play.matches {

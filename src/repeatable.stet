@@ -86,7 +86,7 @@ spec fn agree(one: Day, other: Day) -> Bool {
   one.board.as_of == other.board.as_of
     and one.board.courts == other.board.courts
     and one.courts == other.courts
-    and one.call_count == other.call_count
+    and one.calls.size == other.calls.size
     and one.matches.size == other.matches.size
     and every at, standing in one.matches {
       twin = other.matches[at]

@@ -12,7 +12,7 @@ pub fn court_line(today: Day, court: Name) -> Text {
 pub fn match_line(today: Day, standing: Standing, local: Zone) -> Text {
   state = match standing.phase {
     :uncalled => wait_text(today, standing, local)
-    :playing(latest) => call_text(latest) + count_warning(today, latest)
+    :playing(latest) => call_text(latest)
     :suspended(latest) => "suspended on {latest.court}, {wait_text(today, standing, local)}"
     :finished(outcome) => {
       winner = side_text(standing.sides[outcome.winner - 1])
@@ -20,7 +20,7 @@ pub fn match_line(today: Day, standing: Standing, local: Zone) -> Text {
     }
   }
 
-  "{standing.id}: {state}"
+  (["{standing.id}: {state}"] + warnings(today, standing)).join("; ")
 }
 
 pub fn unconfirmed_line(call: Call) -> Text {
@@ -36,15 +36,27 @@ fn call_text(call: Call) -> Text {
   "{verb} {call.court} ({call.sides[0].join("/")} v {call.sides[1].join("/")})"
 }
 
-// The next shower would only bring the count back to the call's, which looks like no rain at all.
-fn count_warning(today: Day, call: Call) -> Str {
-  has_fallen =
-    today.board.courts.get(call.court) is some(court) and court.stoppages < call.stoppages
-  if has_fallen {
-    "; the court's count of stoppages has fallen, so a shower may be missed"
-  } else {
-    ""
+// What has changed since a match's latest call that the referee should know of.
+fn warnings(today: Day, standing: Standing) -> List<Text> {
+  if standing.phase is :uncalled { return [] }
+  latest = today.calls.last_where(call => call.match_id == standing.id) else return []
+  var found = List<Text>()
+  for at, called in latest.sides {
+    if standing.sides[at] is :players(players) and Set.of(players) != Set.of(called) {
+      found.push("place changed from {called.join("/")} to {players.join("/")} since the call")
+    }
   }
+
+  if standing.phase is :playing(_) and has_count_fallen(today, latest) {
+    found.push("the court's count of stoppages has fallen, so a shower may be missed")
+  }
+
+  found
+}
+
+// The next shower would only bring the count back to the call's, which looks like no rain at all.
+fn has_count_fallen(today: Day, call: Call) -> Bool {
+  today.board.courts.get(call.court) is some(court) and court.stoppages < call.stoppages
 }
 
 pub fn clock_text(moment: Moment, local: Zone) -> Text {

@@ -22,7 +22,7 @@ pub fn next_call(today: Day) -> Call? {
     today.board.courts.get(call.court)?.stoppages == call.stoppages
   }
 
-  claim if result is some(call) { call.number == today.call_count + 1 }
+  claim if result is some(call) { call.number == today.calls.size + 1 }
   claim if result is some(call) and call.purpose is :start { nothing_is_suspended(today) }
   claim if result is some(call) {
     any standing in today.matches { is_call_for(call, standing) }
@@ -66,7 +66,7 @@ pub fn verdict(today: Day, standing: Standing) -> Verdict {
       and is_open_and_empty(today, call.court)
       and is_call_for(call, standing)
       and today.board.courts.get(call.court)?.stoppages == call.stoppages
-      and call.number == today.call_count + 1
+      and call.number == today.calls.size + 1
       and (call.purpose is :resume or nothing_is_suspended(today))
   }
 
@@ -94,7 +94,7 @@ pub fn verdict(today: Day, standing: Standing) -> Verdict {
   court = court_for(today, standing) else return :held(:no_court)
   state = today.board.courts.get(court) else panic("a free court is on the scoreboard")
   :ready(Call {
-    number: today.call_count + 1,
+    number: today.calls.size + 1,
     match_id: standing.id,
     purpose: if is_new { :start } else { :resume },
     court,
