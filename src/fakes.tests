@@ -95,6 +95,8 @@ pub fn Club.add_raw_result(edit self, id: Str, value: Str) {
   @raw_results.push("{json.quote(id)}:{value}")
 }
 
+pub fn Club.withdraw(edit self, id: Str) { @board.results.retain((listed, _) => listed != id) }
+
 pub fn Club.clear_raw_results(edit self) { @raw_results.clear() }
 
 // The scoreboard's clock stands at this time from now on.

@@ -432,6 +432,27 @@ test "a called match says that its place has changed, when its feeder is correct
   })
 }
 
+test "a match whose result is withdrawn says who has been given its court" {
+  at_the_club(() => {
+    use_order(two_matches_on_one_court())
+    Peers.add_raw_result("X", "null")
+    runner = start_command("run day.json")
+    wait(2s)
+    Peers.finish("M1", 1, Clock.now())
+    wait(10s)
+    Peers.withdraw("M1")
+    wait(10s)
+    expect Peers.heard() == "start M1 on A, start M2 on A" and runner.stderr() == ""
+
+    lines: List<Text> = [
+      "M1: called to A (Ann v Bea); A has since been given to M2",
+      "M2: called to A (Cat v Dee)",
+    ]
+    expect [latest_line(runner.stdout(), "M1"), latest_line(runner.stdout(), "M2")] == lines
+    expect lines.all(line => status_has(line))
+  })
+}
+
 // ## A scoreboard whose clock stops
 
 const stopped_clock: Str =
