@@ -1,6 +1,6 @@
 // Compares the warnings with those of a referee who watches the scorers correct a day.
 import ./day { Call, Scoreboard, SideNumber }
-import ./order { Fixture, Order, Rest }
+import ./order { Name, Fixture, Order, Rest }
 import ./samples { doubles, singles }
 import ./schedule
 
@@ -26,11 +26,19 @@ type CourtIndex = Int where 0 <= it < 2
 type Step = result(Rank, SideNumber) | withdraw(Rank) | rain(CourtIndex) | dry(CourtIndex)
 
 // What the referee has written down since a match's latest call.
-data Card { call: Call }
+data Card { call: Call, next_on_court: Text? = none }
 
 type Referee { play: Order, board: Scoreboard, cards: Map<Text, Card> = Map() }
 
-fn Referee.hear(edit self, call: Call) { @cards[call.match_id] = Card { call } }
+fn Referee.hear(edit self, call: Call) {
+  for _, edit card in @cards {
+    if card.call.court == call.court and card.next_on_court is none {
+      card.next_on_court = Text(call.match_id)
+    }
+  }
+
+  @cards[call.match_id] = Card { call }
+}
 
 fn Referee.see(edit self, step: Step) {
   match step {
@@ -65,6 +73,10 @@ fn Referee.warnings(self, id: Str) -> List<Text> {
     if @holder(id, side) is some(holder) and holder != called {
       warnings.push("place changed from {called} to {holder} since the call")
     }
+  }
+
+  if not @board.results.has(Name(id)) and card.next_on_court is some(other) {
+    warnings.push("{card.call.court} has since been given to {other}")
   }
 
   warnings
