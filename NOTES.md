@@ -2,7 +2,6 @@
 
 ## Open questions
 - What if a court's count of stoppages falls, which the scoring service shouldn't allow? Here that isn't a stoppage, and the day goes on. But unless the count is put back, the next shower only returns it to the call's. Once that court reopens, its match then counts as playing, gets no call back and holds up no new match. So the referee is warned, on that match's line, but only until that shower. The cure would be for the scoreboard to say when each court last closed.
-- What does a withdrawn result mean? Here the match is unfinished again. So if its court has closed since it was called, its players are called back, even if the result was only taken down to be corrected.
 
 ## Rules that must always hold
 1. Nobody is called while they're on another court.
@@ -29,6 +28,7 @@
 - Calls go out one at a time, so one that the announcer keeps refusing holds up those behind it.
 - If a feeder's result is corrected after the next match was called, there's no new call. Both the old winner and the new one count as being in that match, and a call back names the new one. The new one keeps the place and its result, since a correction is nearly always a keying slip.
 - A place has changed only if it has other players than were called, and not if a pair is listed the other way round.
+- A match whose result is withdrawn is unfinished again. So it holds its court and its players, and if that court has closed since it was called, they're called back.
 - If a feeder's result is withdrawn after the next match was called, the place stays with those who were called, so that match can still resume.
 - Nobody is called while the scoreboard lacks one of the file's courts, or while the announcer's list names a match or a court that the file doesn't have. So a court that has been used is taken out of play by closing it on the scoreboard.
 - A scoreboard is ignored if over 5 seconds have passed on the worker's clock since it was asked for, as after Ctrl-Z or a laptop's sleep.

@@ -34,6 +34,7 @@ The highest-ranked match that's ready gets the first court that's open and empty
 ## Warnings
 A match's line ends with any of these, in this order. They never change a call.
 - `; place changed from Ann to Bea since the call`, in `run` and `status`, while a side's players aren't those that the match's latest call named, as after a feeder's result is corrected. Bea keeps the place, and the match's result if it has one.
+- `; A has since been given to M2`, in `run` and `status`, while a match is playing or suspended and a call after its latest has given its court to another, as after its result is withdrawn. It names the first such match.
 
 ## The services
 **Scoring.** `GET /days/DAY/scoreboard` returns every court and all the day's results, as of one moment:
@@ -43,6 +44,8 @@ A match's line ends with any of these, in this order. They never change a call.
      "results": {"SF1": {"winner": 1, "ended_at": "2027-06-12T11:34:10Z", "is_walkover": false}}}
 
 `stoppages` goes up each time that a court closes, so even a shower between two polls is noticed. It must never go down. `winner` is side 1 or 2. `is_walkover` means that there was no play, and may be left out. Results for matches that aren't in the file are ignored, whatever they hold. Rest is measured from `ended_at` to `as_of`, and never by the worker's clock.
+
+**Scorers: to correct a result, replace it, and don't take it down.** A match with no result counts as unfinished again, so its players may be called back to it.
 
 `as_of` has to keep moving, even when nothing happens. Once `run` has been given the same one for over 60 seconds of its own clock, it says that the service's clock has stopped, and calls nobody until `as_of` moves forward. A restart begins that minute again, and `status`, which asks only once, can't tell.
 

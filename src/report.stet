@@ -47,6 +47,12 @@ fn warnings(today: Day, standing: Standing) -> List<Text> {
     }
   }
 
+  if standing.phase is :finished(_) { return found }
+  if today.calls.first_where(call => call.number > latest.number and call.court == latest.court)
+      is some(later) {
+    found.push("{latest.court} has since been given to {later.match_id}")
+  }
+
   if standing.phase is :playing(_) and has_count_fallen(today, latest) {
     found.push("the court's count of stoppages has fallen, so a shower may be missed")
   }
