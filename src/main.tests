@@ -453,6 +453,37 @@ test "a match whose result is withdrawn says who has been given its court" {
   })
 }
 
+test "the warning of a fallen count outlasts the shower that it warns of, until a call back" {
+  at_the_club(() => {
+    use_order(two_matches_on_one_court())
+    Peers.rain_on("A")
+    Peers.reopen("A")
+    runner = start_command("run day.json")
+    wait(2s)
+    Peers.take_back_stoppage("A")
+    wait(10s)
+    warned = "M1: called to A (Ann v Bea); the court's count of stoppages has fallen, so a shower may be missed"
+    expect latest_line(runner.stdout(), "M1") == warned and status_has(warned)
+
+    Peers.rain_on("A")
+    wait(10s)
+    expect latest_line(runner.stdout(), "M1") == "M1: suspended on A, waiting for a court"
+
+    Peers.reopen("A")
+    wait(10s)
+    expect Peers.heard() == "start M1 on A"
+    expect latest_line(runner.stdout(), "M1") == warned
+    expect status_has("M1: called to A (Ann v Bea)")
+
+    Peers.rain_on("A")
+    wait(10s)
+    Peers.reopen("A")
+    wait(10s)
+    expect Peers.heard() == "start M1 on A, resume M1 on A"
+    expect latest_line(runner.stdout(), "M1") == "M1: called back to A (Ann v Bea)"
+  })
+}
+
 // ## A scoreboard whose clock stops
 
 const stopped_clock: Str =
