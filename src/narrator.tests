@@ -23,10 +23,16 @@ type Rank = Int where 0 <= it < 6
 type CourtIndex = Int where 0 <= it < 2
 
 // A result may be entered, corrected or withdrawn at any time.
-type Step = result(Rank, SideNumber) | withdraw(Rank) | rain(CourtIndex) | dry(CourtIndex)
+type Step =
+  | result(Rank, SideNumber)
+  | withdraw(Rank)
+  | rain(CourtIndex)
+  | dry(CourtIndex)
+  | shower(CourtIndex)  // It falls between two polls.
+  | take_back(CourtIndex)
 
 // What the referee has written down since a match's latest call.
-data Card { call: Call, next_on_court: Text? = none }
+data Card { call: Call, next_on_court: Text? = none, was_warned: Bool = false }
 
 type Referee { play: Order, board: Scoreboard, cards: Map<Text, Card> = Map() }
 
@@ -46,6 +52,19 @@ fn Referee.see(edit self, step: Step) {
     :withdraw(rank) => @board.results.retain((id, _) => id != "M{rank}")
     :rain(at) => samples.rain_on(edit @board, courts[at])
     :dry(at) => samples.reopen(edit @board, courts[at])
+    :shower(at) => {
+      samples.rain_on(edit @board, courts[at])
+      samples.reopen(edit @board, courts[at])
+    }
+    :take_back(at) => if @board.courts.get(Name(courts[at]))?.stoppages != 0 {
+      samples.take_back_stoppage(edit @board, courts[at])
+    }
+  }
+
+  for _, edit card in @cards {
+    court = @board.courts.get(card.call.court) else panic("no such court")
+    if court.is_open and court.stoppages < card.call.stoppages { card.was_warned = true }
+    if @board.results.has(card.call.match_id) { card.was_warned = false }
   }
 }
 
@@ -77,6 +96,11 @@ fn Referee.warnings(self, id: Str) -> List<Text> {
 
   if not @board.results.has(Name(id)) and card.next_on_court is some(other) {
     warnings.push("{card.call.court} has since been given to {other}")
+  }
+
+  court = @board.courts.get(card.call.court) else panic("no such court")
+  if card.was_warned and court.is_open and court.stoppages <= card.call.stoppages {
+    warnings.push("the court's count of stoppages has fallen, so a shower may be missed")
   }
 
   warnings
