@@ -1,7 +1,7 @@
 # Notes
 
 ## Open questions
-- What if a court's count of stoppages falls, which the scoring service shouldn't allow? Here that isn't a stoppage, and the day goes on. But unless the count is put back, the next shower only returns it to the call's. Once that court reopens, its match then counts as playing, gets no call back and holds up no new match. So the referee is warned, on that match's line, but only until that shower. The cure would be for the scoreboard to say when each court last closed.
+None.
 
 ## Rules that must always hold
 1. Nobody is called while they're on another court.
@@ -24,6 +24,7 @@
 - A call never expires. One that the announcer sits on is announced however late, even to a court that has since closed.
 - Rest doesn't carry over from another day's order of play.
 - A result for a match that isn't in the file is ignored, whatever JSON it holds. A malformed or repeated result for a match in the file makes the whole scoreboard unusable, and the message names that match.
+- A count of stoppages that falls isn't a stoppage, and the day goes on. The next shower then only returns it to the call's, so once that court reopens, its match counts as playing, gets no call back and holds up no new match. The warning on its line stays even if the count is put back by hand, which looks the same.
 - A suspension earns no rest. A suspended match still waits for a player who is in another match, or resting after one.
 - Calls go out one at a time, so one that the announcer keeps refusing holds up those behind it.
 - If a feeder's result is corrected after the next match was called, there's no new call. Both the old winner and the new one count as being in that match, and a call back names the new one. The new one keeps the place and its result, since a correction is nearly always a keying slip.

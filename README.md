@@ -35,6 +35,7 @@ The highest-ranked match that's ready gets the first court that's open and empty
 A match's line ends with any of these, in this order. They never change a call.
 - `; place changed from Ann to Bea since the call`, in `run` and `status`, while a side's players aren't those that the match's latest call named, as after a feeder's result is corrected. Bea keeps the place, and the match's result if it has one.
 - `; A has since been given to M2`, in `run` and `status`, while a match is playing or suspended and a call after its latest has given its court to another, as after its result is withdrawn. It names the first such match.
+- `; the court's count of stoppages has fallen, so a shower may be missed`, while a match is playing and its court's count is below what it was at the call. After the next shower that match gets no call back, so once `run` has shown this, it shows it whenever the match counts as playing, until it has a result or another call. A restart forgets that, and `status` only shows it while the count is low.
 
 ## The services
 **Scoring.** `GET /days/DAY/scoreboard` returns every court and all the day's results, as of one moment:

@@ -3,7 +3,7 @@ import io
 import system { Stdout }
 import tasks
 import zone { Zone }
-import ./day { Day }
+import ./day { Day, Standing }
 import ./order { Name }
 import ./report
 import ./watch { Service, Trouble }
@@ -13,6 +13,7 @@ type Subject = court(Name) | fixture(Name)
 pub type Narrator {
   local: Zone,
   latest: Map<Subject, Text> = Map(),
+  warned_calls: Map<Name, Int> = Map(),
   unsaid: Text = "",
   troubles: List<Trouble> = [],
 }
@@ -29,7 +30,20 @@ pub fn Narrator.note(edit self, today: Day, is_calling: Bool) {
 
   for standing in today.matches {
     if is_calling and standing.phase is :uncalled { continue }
-    @note_line(stamp, :fixture(standing.id), report.match_line(today, standing, @local))
+    @remember_fallen_count(today, standing)
+    line = report.match_line(today, standing, @local, @warned_calls.get(standing.id))
+    @note_line(stamp, :fixture(standing.id), line)
+  }
+}
+
+// After the next shower, the scoreboard no longer shows that the count fell.
+fn Narrator.remember_fallen_count(edit self, today: Day, standing: Standing) {
+  match standing.phase {
+    :playing(latest) => if report.has_count_fallen(today, latest) {
+      @warned_calls[standing.id] = latest.number
+    }
+    :finished(_) => _ = @warned_calls.swap_remove(standing.id)
+    :uncalled | :suspended(_) => {}
   }
 }
 

@@ -9,7 +9,8 @@ pub fn court_line(today: Day, court: Name) -> Text {
   "{court}: {if is_open { "open" } else { "closed" }}"
 }
 
-pub fn match_line(today: Day, standing: Standing, local: Zone) -> Text {
+// `warned_call` is the number of this match's call, if any, whose fallen count was shown before.
+pub fn match_line(today: Day, standing: Standing, local: Zone, warned_call: Int? = none) -> Text {
   state = match standing.phase {
     :uncalled => wait_text(today, standing, local)
     :playing(latest) => call_text(latest)
@@ -20,7 +21,7 @@ pub fn match_line(today: Day, standing: Standing, local: Zone) -> Text {
     }
   }
 
-  (["{standing.id}: {state}"] + warnings(today, standing)).join("; ")
+  (["{standing.id}: {state}"] + warnings(today, standing, warned_call)).join("; ")
 }
 
 pub fn unconfirmed_line(call: Call) -> Text {
@@ -37,7 +38,7 @@ fn call_text(call: Call) -> Text {
 }
 
 // What has changed since a match's latest call that the referee should know of.
-fn warnings(today: Day, standing: Standing) -> List<Text> {
+fn warnings(today: Day, standing: Standing, warned_call: Int?) -> List<Text> {
   if standing.phase is :uncalled { return [] }
   latest = today.calls.last_where(call => call.match_id == standing.id) else return []
   var found = List<Text>()
@@ -53,7 +54,8 @@ fn warnings(today: Day, standing: Standing) -> List<Text> {
     found.push("{latest.court} has since been given to {later.match_id}")
   }
 
-  if standing.phase is :playing(_) and has_count_fallen(today, latest) {
+  if standing.phase is :playing(_)
+      and (has_count_fallen(today, latest) or warned_call == latest.number) {
     found.push("the court's count of stoppages has fallen, so a shower may be missed")
   }
 
@@ -61,7 +63,7 @@ fn warnings(today: Day, standing: Standing) -> List<Text> {
 }
 
 // The next shower would only bring the count back to the call's, which looks like no rain at all.
-fn has_count_fallen(today: Day, call: Call) -> Bool {
+pub fn has_count_fallen(today: Day, call: Call) -> Bool {
   today.board.courts.get(call.court) is some(court) and court.stoppages < call.stoppages
 }
 
