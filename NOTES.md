@@ -25,6 +25,7 @@ None.
 - Rest doesn't carry over from another day's order of play.
 - A result for a match that isn't in the file is ignored, whatever JSON it holds. A malformed or repeated result for a match in the file makes the whole scoreboard unusable, and the message names that match.
 - A count of stoppages that falls isn't a stoppage, and the day goes on. The next shower then only returns it to the call's, so once that court reopens, its match counts as playing, gets no call back and holds up no new match. The warning on its line stays even if the count is put back by hand, which looks the same.
+- With two workers, one may hear of the other's call before it sees the shower that came first. That looks like a fallen count too, so it shows the warning, and keeps it.
 - A suspension earns no rest. A suspended match still waits for a player who is in another match, or resting after one.
 - Calls go out one at a time, so one that the announcer keeps refusing holds up those behind it.
 - If a feeder's result is corrected after the next match was called, there's no new call. Both the old winner and the new one count as being in that match, and a call back names the new one. The new one keeps the place and its result, since a correction is nearly always a keying slip.

@@ -71,7 +71,7 @@ A match's line ends with any of these, in this order. They never change a call.
 - The order in which a scoreboard lists its results and courts never changes the call, and nor does a result for a match that isn't in the file. That a malformed one is passed over is only tested.
 
 **The worker acts on those rules** (src/worker.stet, src/watch.stet, src/ledger.stet, src/main.stet).
-- A call is sent only in a round that has read the list of calls and after that the scoreboard, both without failing. It's the rules' choice for that scoreboard and the calls known by then. A round sends at most one, and sends it if one is due and neither read failed. It prints nothing first, so paused output can't hold a call up.
+- A call is sent only in a round that has read the list of calls and after that the scoreboard, both without failing. It's the rules' choice for that scoreboard and the calls known by then, so no warning has a part in it. A round sends at most one, and sends it if one is due and neither read failed. It prints nothing first, so paused output can't hold a call up.
 - Only the announcer's replies go into the worker's list of calls. A scoreboard that comes in time is accepted just if its clock hasn't stopped, its results can be read, it has every court, and it is no older than the last.
 - No call is sent from a scoreboard whose `as_of` is on record as first given over 60 seconds before, or is no later than one that was found to have stopped (src/pulse.stet). That the record is kept from one round to the next is only tested.
 - A call that was sent stays on the unconfirmed list until it's known which call has its number. When the worker stops, a line is printed for each call on that list, and `run` fails just if there are any.
@@ -79,7 +79,7 @@ A match's line ends with any of these, in this order. They never change a call.
 - The worker only runs a file that has a court, unique match ids, sides of the right size, and each feeder listed earlier and of the same kind (src/order.stet). The other proofs say nothing of a file whose feeder isn't listed earlier.
 
 ## Where the proofs stop
-- They take the services' word. They assume that a scoreboard is current when it's sent, and that the announcer keeps its list and the first call for each number. NOTES.md says what happens if they don't, or if a count of stoppages falls.
+- They take the services' word. They assume that a scoreboard is current when it's sent, and that the announcer keeps its list and the first call for each number. NOTES.md says what happens if they don't, or if a count of stoppages falls. A scoreboard that's stuck is believed for its first minute.
 - They take a player to be an exact name. Someone who is listed as both Łukasz and Lukasz can be called to two courts.
 - They judge a call when it's decided, and not when it's heard. Rain can begin in between, and a stalled announcer can make that long. That match then counts as suspended, and is called back.
 - They're about one worker's run, and begin and end at the three requests in src/services.stet.
@@ -87,7 +87,8 @@ A match's line ends with any of these, in this order. They never change a call.
 
 ## What's only tested
 - That retries, restarts and a second worker call no match twice, against fake services with injected faults.
-- The requests, their JSON and their timeouts, and ignoring a scoreboard that's read late.
+- The requests, their JSON and their timeouts, reading each match's result from the reply, and ignoring a scoreboard that's read late.
+- Which warnings a match's line has, against a model referee's over drawn days of corrections.
 - Stopping at a signal, even while the output is paused.
 - The file's other checks, such as two spellings of a name or two places in one match, and that a good file is accepted.
 - The exit codes, and the wording of all that's printed, including the unconfirmed calls and why a match waits.
