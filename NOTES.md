@@ -35,7 +35,7 @@ None.
 - Nobody is called while the scoreboard lacks one of the file's courts, or while the announcer's list names a match or a court that the file doesn't have. So a court that has been used is taken out of play by closing it on the scoreboard.
 - A scoreboard is ignored if over 5 seconds have passed on the worker's clock since it was asked for, as after Ctrl-Z or a laptop's sleep.
 - While nobody takes its output, as after Ctrl-S, the worker waits and calls nobody. It then carries on from a fresh scoreboard. A closed pipe stops it, and a full disk doesn't.
-- The minute that `as_of` may stand runs from the first reply that had it, even one that was refused for a missing court or a malformed result. Time that the worker spent frozen or its machine asleep counts, and so does putting its date forward. Results that come while the clock is stopped aren't shown until it moves.
+- The minute that `as_of` may stand runs from the first reply that had it, even one that was refused for a missing court or a malformed result, but not one that came late or couldn't be read at all. Time that the worker spent frozen or its machine asleep counts, and so does putting its date forward. Results that come while the clock is stopped aren't shown until it moves.
 - A scoreboard whose `as_of` is before the last one's is ignored. If the scoring service's clock is put back a long way, start the worker again.
 - A file is refused if it has an unknown field, no court, a repeated court or match, a feeder of the other kind, someone who could have two places in one match, or two courts whose names differ only in case, spacing or invisible characters.
 - What people type for an apostrophe or a hyphen counts as punctuation in a player's name, as in O`Neil, O´Neil and Kaʻiulani. Other symbols, such as +, tell names apart.
