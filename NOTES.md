@@ -14,10 +14,15 @@ None.
 8. A file that spells one player in two ways is never run. Two names are one player's if they differ only in case, spacing, invisible characters, punctuation or accents on Latin letters.
 9. Neither a warning nor a result for a match outside the file ever changes a call.
 10. Nobody is called from a scoreboard whose clock has been seen standing for over a minute.
+11. No match is started before its `not_before`, or called or called back to a court that its list leaves out.
+12. No match is started on a court that's being kept for a higher-ranked one.
+13. Matches never wait on each other for good.
 
 ## Other rules
-- A match overtakes a higher-ranked one that isn't ready, so that no court stands idle. That holds even if the two share a player, whose higher-ranked match then waits longer.
-- A suspended match changes courts if its own is still closed and another is free, so that one wet court doesn't hold up every new match.
+- A match overtakes a higher-ranked one that isn't ready, whose start time hasn't come, or that can have none of its courts. That holds even if the two share a player, whose higher-ranked match then waits longer, perhaps past its start time.
+- A suspended match changes courts if it can't have its own and another that it's allowed is free, so that one wet court doesn't hold up every new match.
+- A list of three or more courts is shown as `waiting for A or B or C`.
+- A `not_before`, `courts` or `keep_from` that's null counts as left out. A `keep_from` may be later than its match's `not_before`.
 - Rest goes by the kind of the last match, and not of the next: one period after singles, and one after doubles.
 - Every match has to go on court by the worker's call. One that's started by hand is unknown to the worker until it has a result, which then earns its players their rest. Until then they can be called elsewhere, and another match to their court.
 - If the announcer loses its list, a worker that's then started again calls every unfinished match a second time, with no warning.
