@@ -37,7 +37,14 @@ pub type Phase = uncalled | playing(Call) | suspended(Call) | finished(Outcome)
 
 // A side is `winner_of` only while that winner isn't known. `players` is everyone who is known to
 // be in the match or was ever called to it, which differ if a feeder's result was corrected.
-pub data Standing { id: Name, sides: [Side; 2], players: List<Name>, phase: Phase, rest: Duration }
+pub data Standing {
+  id: Name,
+  sides: [Side; 2],
+  players: List<Name>,
+  phase: Phase,
+  rest: Duration,
+  not_before: Moment?,
+}
 
 // `matches` is in order of rank, and `courts` in order of preference.
 pub data Day { matches: List<Standing>, courts: List<Name>, board: Scoreboard, calls: List<Call> }
@@ -60,6 +67,7 @@ pub fn Day.new(play: Order, calls: [Call], board: Scoreboard) -> Day {
       players: known_players(first) + known_players(second) + called_players(fixture.id, calls),
       phase: phase_of(fixture.id, calls, board),
       rest: rest_after(fixture, play),
+      not_before: fixture.not_before,
     })
   }
 

@@ -68,6 +68,8 @@ fn Club.announce(edit self, call: Call) {
     }
   }
 
+  fixture = @play.matches.first_where(listed => listed.id == call.match_id) else panic("no match")
+  if call.purpose == :start and fixture.not_before is some(start) { expect @board.as_of >= start }
   if call.purpose == :resume {
     expect @latest_call(call.match_id) is some(latest) and @was_rained_on(latest)
   }

@@ -2,6 +2,7 @@
 // Each begins at 09:00 UTC.
 import json
 import sim
+import time
 import unix
 import server/scenarios {
   Behavior, CommandResult, PeerResponse, Peers, move_clock, peer_address, run_command, set_peer,
@@ -9,6 +10,7 @@ import server/scenarios {
 }
 import ./day
 import ./fakes { Club }
+import ./order { Fixture }
 import ./samples { first_call, order_of, singles }
 
 const example: [u8] = embed "../example/day.json"
@@ -394,6 +396,49 @@ test "whenever the machine sleeps during the reads, the call allows for the rain
     Peers.rain_on("Centre")
     wait(20s)
     expect Peers.heard() == "start SF1 on Court 2"
+  })
+}
+
+// ## Start times and show courts
+
+// A time of day on 2027-06-12, in UTC.
+fn utc(clock: Str) -> Moment { time.parse("2027-06-12T{clock}Z") else panic("not a time") }
+
+fn set_clock(clock: Str) { move_clock(utc(clock) - Clock.now()) }
+
+// The example, with more fields for its final.
+fn with_final(fields: Str) -> List<u8> { example.replace(`"id": "F"`, `"id": "F", ` + fields) }
+
+test "a time that can't be read is refused by every command, which names the field" {
+  command = each("check", "status", "run")
+  field = "not_before"
+  value = each(`"15:00"`, `"2027-06-12T15:00:00"`, `"2027-06-31T15:00:00Z"`, "1500")
+  at_the_club(() => {
+    write_file("day.json", with_final("\"{field}\": {value}"))
+    refusal = run_command("{command} day.json")
+    expect refusal.exit_code == 2 and refusal.stdout == "" and not Peers.was_asked
+    expect refusal.stderr.contains("matches[2].{field}")
+  })
+}
+
+// It's 19:00 in Tokyo, where the date changes at 15:00 UTC.
+test "a start time is shown in the referee's zone, with its date if that isn't today's there" {
+  (start, shown) = each(
+    (utc("14:59:00"), "23:59"),
+    (utc("15:00:00"), "2027-06-13 00:00"),
+    (utc("11:00:00") + 24h * 366, "2028-06-12 20:00"),
+  )
+  at_the_club_in("JST-9", () => {
+    set_clock("10:00:00")
+    use_order(order_of(["A"], [Fixture { ..singles("M1", "Ann", "Bea"), not_before: start }]))
+    runner = start_command("run day.json")
+    wait(2s)
+    line = "M1: waiting for its start time, {shown}"
+    expect latest_line(runner.stdout(), "M1") == line and status_has(line)
+
+    set_clock("15:00:00")
+    wait(10s)
+    expect Peers.heard() == if start <= utc("15:00:00") { "start M1 on A" } else { "" }
   })
 }
 

@@ -39,6 +39,8 @@ fn Referee.is_available(self, player: Name) -> Bool {
     and not courts.any(court => @match_on(court) is some(fixture) and @people(fixture).has(player))
 }
 
+fn Referee.has_come(self, time: Moment) -> Bool { samples.at_minute(@minute) >= time }
+
 fn Referee.choose(self) -> (Fixture, Text)? {
   free = courts.filter(court => not @closed.has(court) and @match_on(court) is none)
   stopped = @play.matches.filter(fixture => @state(fixture.id) is :stopped_on(_))
@@ -51,6 +53,7 @@ fn Referee.choose(self) -> (Fixture, Text)? {
   if not stopped.is_empty() { return none }
   fixture = try @play.matches.first_where(
     each_one => @state(each_one.id) == :to_play
+      and not (each_one.not_before is some(start) and not @has_come(start))
       and each_one.sides.all(side => not @team(side).is_empty())
       and @people(each_one).all(player => @is_available(player))
   )
@@ -61,7 +64,20 @@ type Pick = Int where 0 <= it < 12
 type CourtIndex = Int where 0 <= it < 3
 type Step = result(CourtIndex, SideNumber) | rain(CourtIndex) | dry(CourtIndex) | half_hour | minute
 
+type HalfHours = Int where 0 <= it < 6
+
 data Entry { is_doubles: Bool, picks: [Pick; 4] }
+
+// What the file says of when and where a match is played.
+data Terms { not_before: HalfHours? }
+
+fn with_terms(take play: Order, terms: [Terms; 16]) -> Order {
+  for rank, edit fixture in play.matches {
+    fixture.not_before = terms[rank].not_before.map(halves => samples.at_minute(30 * halves))
+  }
+
+  order.parse(json.encode(play)) catch e { panic("a good file was refused: {e}") }
+}
 
 // Picks from 9 players, so that they clash, or else an earlier match. Skips what can't be played.
 fn draw(entries: [Entry]) -> Order {
@@ -88,9 +104,20 @@ fn draw(entries: [Entry]) -> Order {
   play
 }
 
-// The events of a batch arrive together.
 test "the calls are the referee's" (entries: [Entry; 16], batches: [[Step; 3]; 16]) {
-  play = draw(entries)
+  follow_the_day(draw(entries), batches)
+}
+
+test "the calls are the referee's, with start times and show courts" (
+  entries: [Entry; 16],
+  terms: [Terms; 16],
+  batches: [[Step; 3]; 16],
+) {
+  follow_the_day(with_terms(draw(entries), terms), batches)
+}
+
+// The events of a batch arrive together.
+fn follow_the_day(play: Order, batches: [[Step; 3]; 16]) {
   var referee = Referee {
     play,
     states: Map.of(play.matches, fixture => (Text(fixture.id), State.to_play)),

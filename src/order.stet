@@ -22,7 +22,7 @@ pub table Kind | players_per_side: Int {
 pub type Side = players(List<Name>) | winner_of(Name)
 
 // A match, as the order of play lists it.
-pub data Fixture { id: Name, kind: Kind, sides: [Side; 2] }
+pub data Fixture { id: Name, kind: Kind, sides: [Side; 2], not_before: Moment? = none }
 
 pub data Rest { after_singles: Minutes, after_doubles: Minutes }
 

@@ -1,3 +1,4 @@
+import ./order { Fixture }
 import ./samples { at_minute, doubles, dry_board, finish, first_call, order_of, rain_on, singles }
 
 fn lines(today: Day) -> List<Text> {
@@ -69,4 +70,11 @@ test "a suspended match shows each pair that has changed, but not one that's onl
 
 test "any time can be shown" (moment: Moment) {
   expect clock_text(moment, Zone.new_utc()).size == 5
+}
+
+test "any start time can be shown, and has its date unless that's today's" (start: Moment) {
+  play = order_of(["A"], [Fixture { ..singles("M1", "Ann", "Bea"), not_before: start }])
+  line = lines(Day(play, [], dry_board(play)))[0]
+  expect line.starts_with("M1: waiting for its start time, ") == (start > at_minute(0))
+  expect line.contains("-") == (start >= at_minute(24 * 60))
 }

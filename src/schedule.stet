@@ -6,6 +6,7 @@ pub type Hold =
   | feeder(Name)
   | on_court(player: Name, match_id: Name)
   | resting(player: Name, until: Moment)
+  | start_time(Moment)
   | suspended_first(Name)
   | no_court
 
@@ -85,8 +86,14 @@ pub fn verdict(today: Day, standing: Standing) -> Verdict {
   }
 
   if on_court(today, first + second) is some(hold) { return :held(hold) }
-  if longest_rest(today, first + second) is some(hold) { return :held(hold) }
   is_new = standing.phase is :uncalled
+  rest = longest_rest(today, first + second)
+  if is_new and standing.not_before is some(start) and today.board.as_of < start {
+    rests_longer = rest is some(:resting(_, until)) and until > start
+    if not rests_longer { return :held(:start_time(start)) }
+  }
+
+  if rest is some(hold) { return :held(hold) }
   if is_new and today.matches.first_where(other => other.phase is :suspended(_)) is some(other) {
     return :held(:suspended_first(other.id))
   }

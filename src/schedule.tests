@@ -139,3 +139,48 @@ test "two suspended matches that share a player by a corrected result take turns
   expect venue.call_all() == "resume F on A"
   expect venue.verdict_at(2) == :held(:on_court("Bea", "F"))
 }
+
+// ## Start times
+
+test "a match is overtaken until its start time has come" {
+  var matches = three_singles()
+  matches[0].not_before = at_minute(60)
+  var venue = Venue(["A", "B", "C"], matches)
+  expect venue.call_all() == "start M2 on A, start M3 on B"
+
+  venue.board.as_of = at_minute(60) - 1ms
+  expect venue.verdict_at(0) == :held(:start_time(at_minute(60)))
+  venue.board.as_of = at_minute(60)
+  expect venue.call_all() == "start M1 on C"
+}
+
+test "only a feeder, a player on court or a longer rest is a better reason than the start time" {
+  start = at_minute(60)
+  final = Fixture { ..singles("F", ">M1", "Cat"), not_before: start }
+  var venue = Venue(["A", "B", "C"], three_singles() + [final])
+  _ = venue.call_all()
+  expect venue.verdict_at(3) == :held(:feeder("M1"))
+
+  finish(edit venue.board, "M1", 1)
+  expect venue.verdict_at(3) == :held(:on_court("Cat", "M2"))
+
+  // Their rest ends just at the start time, M3 is suspended, and there's no court.
+  finish(edit venue.board, "M2", 1)
+  for court in ["A", "B", "C"] { rain_on(edit venue.board, court) }
+  expect venue.verdict_at(3) == :held(:start_time(start))
+
+  venue.board.as_of += 1ms
+  finish(edit venue.board, "M2", 1)
+  expect venue.verdict_at(3) == :held(:resting("Cat", start + 1ms))
+}
+
+test "a call back ignores a start time that was added since" {
+  var venue = Venue(["A"], three_singles())
+  expect venue.call_all() == "start M1 on A"
+  venue.play.matches[0].not_before = at_minute(60)
+  rain_on(edit venue.board, "A")
+  expect venue.verdict_at(0) == :held(:no_court)
+
+  reopen(edit venue.board, "A")
+  expect venue.call_all() == "resume M1 on A"
+}
