@@ -44,6 +44,7 @@ pub data Standing {
   phase: Phase,
   rest: Duration,
   not_before: Moment?,
+  courts: List<Text>?,
 }
 
 // `matches` is in order of rank, and `courts` in order of preference.
@@ -68,6 +69,7 @@ pub fn Day.new(play: Order, calls: [Call], board: Scoreboard) -> Day {
       phase: phase_of(fixture.id, calls, board),
       rest: rest_after(fixture, play),
       not_before: fixture.not_before,
+      courts: fixture.courts,
     })
   }
 

@@ -69,6 +69,7 @@ fn Club.announce(edit self, call: Call) {
   }
 
   fixture = @play.matches.first_where(listed => listed.id == call.match_id) else panic("no match")
+  if fixture.courts is some(list) { expect list.has(call.court) }
   if call.purpose == :start and fixture.not_before is some(start) { expect @board.as_of >= start }
   if call.purpose == :resume {
     expect @latest_call(call.match_id) is some(latest) and @was_rained_on(latest)
@@ -108,6 +109,9 @@ pub fn Club.change_order(edit self, play: Order) {
   @play = play
   @board = samples.dry_board(play)
 }
+
+// The file is edited partway through the day.
+pub fn Club.amend_order(edit self, play: Order) { @play = play }
 
 pub fn Club.rain_on(edit self, court: Str) { samples.rain_on(edit @board, court) }
 

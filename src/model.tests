@@ -41,23 +41,38 @@ fn Referee.is_available(self, player: Name) -> Bool {
 
 fn Referee.has_come(self, time: Moment) -> Bool { samples.at_minute(@minute) >= time }
 
+// The courts that a match may have, best first.
+fn Referee.wishes(self, fixture: Fixture) -> List<Text> {
+  if fixture.courts is some(list) { return list }
+  to_play = @play.matches.filter(other => @state(other.id) == :to_play)
+  listed = to_play.filter_map(other => other.courts).flat_map(list => list)
+  courts.sorted_by(court => listed.has(court))
+}
+
 fn Referee.choose(self) -> (Fixture, Text)? {
   free = courts.filter(court => not @closed.has(court) and @match_on(court) is none)
   stopped = @play.matches.filter(fixture => @state(fixture.id) is :stopped_on(_))
-  spare = free.filter(court => not @states.values().has(:stopped_on(court)))
+  left = stopped.flat_map(
+    fixture => @wishes(fixture).filter(court => @state(fixture.id) == :stopped_on(court))
+  )
   for fixture in stopped {
-    if @state(fixture.id) is :stopped_on(own) and free.has(own) { return (fixture, own) }
-    if spare.first() is some(court) { return (fixture, court) }
+    allowed = @wishes(fixture).filter(court => free.has(court))
+    if @state(fixture.id) is :stopped_on(own) and allowed.has(own) { return (fixture, own) }
+    if allowed.first_where(court => not left.has(court)) is some(court) { return (fixture, court) }
   }
 
   if not stopped.is_empty() { return none }
-  fixture = try @play.matches.first_where(
-    each_one => @state(each_one.id) == :to_play
-      and not (each_one.not_before is some(start) and not @has_come(start))
-      and each_one.sides.all(side => not @team(side).is_empty())
-      and @people(each_one).all(player => @is_available(player))
-  )
-  (fixture, try free.first())
+  for fixture in @play.matches {
+    is_ready = @state(fixture.id) == :to_play
+      and not (fixture.not_before is some(start) and not @has_come(start))
+      and fixture.sides.all(side => not @team(side).is_empty())
+      and @people(fixture).all(player => @is_available(player))
+    if is_ready and @wishes(fixture).first_where(court => free.has(court)) is some(court) {
+      return (fixture, court)
+    }
+  }
+
+  none
 }
 
 type Pick = Int where 0 <= it < 12
@@ -69,11 +84,12 @@ type HalfHours = Int where 0 <= it < 6
 data Entry { is_doubles: Bool, picks: [Pick; 4] }
 
 // What the file says of when and where a match is played.
-data Terms { not_before: HalfHours? }
+data Terms { not_before: HalfHours?, list: [CourtIndex; 3]? }
 
 fn with_terms(take play: Order, terms: [Terms; 16]) -> Order {
   for rank, edit fixture in play.matches {
     fixture.not_before = terms[rank].not_before.map(halves => samples.at_minute(30 * halves))
+    fixture.courts = terms[rank].list.map(list => Set.of(list.map(at => courts[at])).keys())
   }
 
   order.parse(json.encode(play)) catch e { panic("a good file was refused: {e}") }
@@ -105,26 +121,30 @@ fn draw(entries: [Entry]) -> Order {
 }
 
 test "the calls are the referee's" (entries: [Entry; 16], batches: [[Step; 3]; 16]) {
-  follow_the_day(draw(entries), batches)
+  follow_the_day([draw(entries)], batches)
 }
 
+// The file's terms are edited halfway through the day.
 test "the calls are the referee's, with start times and show courts" (
   entries: [Entry; 16],
-  terms: [Terms; 16],
+  editions: [[Terms; 16]; 2],
   batches: [[Step; 3]; 16],
 ) {
-  follow_the_day(with_terms(draw(entries), terms), batches)
+  play = draw(entries)
+  follow_the_day(editions.map(terms => with_terms(play, terms)), batches)
 }
 
 // The events of a batch arrive together.
-fn follow_the_day(play: Order, batches: [[Step; 3]; 16]) {
+fn follow_the_day(editions: [Order], batches: [[Step; 3]; 16]) {
   var referee = Referee {
-    play,
-    states: Map.of(play.matches, fixture => (Text(fixture.id), State.to_play)),
+    play: editions[0],
+    states: Map.of(editions[0].matches, fixture => (Text(fixture.id), State.to_play)),
   }
 
-  var board = samples.dry_board(play), calls = List<Call>()
-  for batch in batches {
+  var board = samples.dry_board(editions[0]), calls = List<Call>()
+  for turn, batch in batches {
+    play = editions[turn * editions.size / batches.size]
+    referee.play = play
     while referee.choose() is some((fixture, court)) {
       call = schedule.next_call(Day(play, calls, board)) else panic("{fixture.id} wasn't called")
       expect call.match_id == fixture.id and call.court == court

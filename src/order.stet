@@ -21,8 +21,15 @@ pub table Kind | players_per_side: Int {
 
 pub type Side = players(List<Name>) | winner_of(Name)
 
-// A match, as the order of play lists it.
-pub data Fixture { id: Name, kind: Kind, sides: [Side; 2], not_before: Moment? = none }
+// A match, as the order of play lists it. Its `courts` are in order of preference. They're read as
+// any text, so that even a blank one is refused with the name of its match.
+pub data Fixture {
+  id: Name,
+  kind: Kind,
+  sides: [Side; 2],
+  not_before: Moment? = none,
+  courts: List<Text>? = none,
+}
 
 pub data Rest { after_singles: Minutes, after_doubles: Minutes }
 
@@ -40,6 +47,9 @@ pub type Mistake =
   | feeder_of_other_kind(id: Name, feeder: Name)
   | player_twice(id: Name, player: Name)
   | two_spellings(Name, Name)
+  | empty_list(Name)
+  | unknown_on_list(id: Name, court: Text)
+  | repeated_on_list(id: Name, court: Text)
 
 pub Mistake is Shown {
   fn text(self) -> Text {
@@ -52,6 +62,9 @@ pub Mistake is Shown {
       :feeder_of_other_kind(id, feeder) => "{id} and its feeder {feeder} mix singles and doubles"
       :player_twice(id, player) => "{player} could have two places in {id}"
       :two_spellings(first, second) => "\"{first}\" and \"{second}\" look like the same player"
+      :empty_list(id) => "{id}'s list of courts is empty"
+      :unknown_on_list(id, court) => "{id} lists \"{court}\", which isn't one of the file's courts"
+      :repeated_on_list(id, court) => "{id} lists the court {court} twice"
     }
   }
 }
@@ -82,6 +95,7 @@ pub fn parse(source: [u8]) -> Order {
   check_courts(order.courts)
   check_spellings(order.matches)
   check_draw(order.matches)
+  for fixture in order.matches { check_list(fixture, order.courts) }
   order
 }
 
@@ -90,6 +104,15 @@ fn check_courts(courts: [Name]) {
   var seen = Set<Text>()
   for court in courts {
     if not seen.add(spelling_key(court)) { fail Mistake.repeated_court(court) }
+  }
+}
+
+fn check_list(fixture: Fixture, courts: [Name]) {
+  list = fixture.courts else return
+  if list.is_empty() { fail Mistake.empty_list(fixture.id) }
+  for at, court in list {
+    if not courts.any(known => known == court) { fail Mistake.unknown_on_list(fixture.id, court) }
+    if list[..at].has(court) { fail Mistake.repeated_on_list(fixture.id, court) }
   }
 }
 

@@ -1,4 +1,4 @@
-import ./samples { doubles, order_of, singles }
+import ./samples { doubles, only_on, order_of, singles }
 
 const example: [u8] = embed "../example/day.json"
 
@@ -38,6 +38,19 @@ test "nobody can have two places in a match, whoever wins its feeders" {
   expect draw_complaint([doubles("M1", "Ann/Ann", "Bea/Cat")]) == "Ann could have two places in M1"
   chain = [singles("M1", "Ann", "Bea"), singles("M2", ">M1", "Cat"), singles("M3", "Bea", ">M2")]
   expect draw_complaint(chain) == "Bea could have two places in M3"
+}
+
+test "a match's list has each of its courts once, spelled just as the file has it" {
+  (list, expected) = each(
+    (["Court 2", "Centre"][..], "none"),
+    (["Centre"][..0], "F's list of courts is empty"),
+    (["Centre", "Court 2", "Centre"][..], "F lists the court Centre twice"),
+    (["Court 2", "centre"][..], `F lists "centre", which isn't one of the file's courts`),
+    (["Centre "][..], `F lists "Centre ", which isn't one of the file's courts`),
+    ([""][..], `F lists "", which isn't one of the file's courts`),
+  )
+  matches = [singles("SF", "Ann", "Bea"), only_on(list, singles("F", ">SF", "Cat"))]
+  expect complaint(json.encode(order_of(["Centre", "Court 2"], matches))) == expected
 }
 
 test "a player has one spelling" {

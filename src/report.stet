@@ -75,20 +75,24 @@ pub fn clock_text(moment: Moment, local: Zone) -> Text {
 fn wait_text(today: Day, standing: Standing, local: Zone) -> Text {
   match schedule.verdict(today, standing) {
     :ready(_) => "ready to be called"
-    :held(hold) => "waiting for {hold_text(hold, today.board.as_of, local)}"
+    :held(hold) => "waiting for {hold_text(hold, standing, today.board.as_of, local)}"
     :settled => panic("only a match that's uncalled or suspended waits")
   }
 }
 
-fn hold_text(hold: Hold, as_of: Moment, local: Zone) -> Text {
+fn hold_text(hold: Hold, standing: Standing, as_of: Moment, local: Zone) -> Text {
   match hold {
     :feeder(id) => "the winner of {id}"
     :on_court(player, id) => "{player}, who is playing {id}"
     :resting(player, until) => "{player}, who rests until {clock_text(until, local)}"
     :start_time(start) => "its start time, {start_text(start, as_of, local)}"
     :suspended_first(id) => "{id}, which is suspended, to resume first"
-    :no_court => "a court"
+    :no_court => courts_text(standing)
   }
+}
+
+fn courts_text(standing: Standing) -> Text {
+  if standing.courts is some(list) { list.join(" or ") } else { "a court" }
 }
 
 // A time on another day has its date, so that a mistyped one is seen.

@@ -16,6 +16,10 @@ pub fn doubles(id: Str, first: Str, second: Str) -> Fixture {
   Fixture { ..singles(id, first, second), kind: :doubles }
 }
 
+pub fn only_on(courts: [Str], fixture: Fixture) -> Fixture {
+  Fixture { ..fixture, courts: courts.map(court => Text(court)) }
+}
+
 // Players rest for 60 minutes after singles, and 30 after doubles.
 pub fn order_of(courts: [Str], matches: [Fixture]) -> Order {
   Order {

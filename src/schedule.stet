@@ -151,10 +151,37 @@ fn shared_player(other: Standing, players: [Name]) -> Name? {
   players.first_where(player => other.players.has(player))
 }
 
-// A suspended match has first claim on its own court. Any other takes the first that's free.
+// A suspended match has first claim on its own court, if its list allows that. A match with no list
+// leaves the courts that others have listed until last.
 fn court_for(today: Day, standing: Standing) -> Name? {
-  if standing.phase is :suspended(latest) and is_free(today, latest.court) { return latest.court }
-  today.courts.first_where(court => is_free(today, court) and not is_kept(today, court))
+  if standing.phase is :suspended(latest)
+      and allows(standing, latest.court)
+      and is_free(today, latest.court) {
+    return latest.court
+  }
+
+  if standing.courts is some(list) {
+    return Name(try list.first_where(court => can_take(today, Name(court))))
+  }
+
+  first = try today.courts.first_where(court => can_take(today, court))
+  today.courts.first_where(court => can_take(today, court) and not is_listed(today, court))
+    else first
+}
+
+fn can_take(today: Day, court: Name) -> Bool {
+  is_free(today, court) and not is_awaited(today, court)
+}
+
+fn allows(standing: Standing, court: Name) -> Bool {
+  list = standing.courts else return true
+  list.has(court)
+}
+
+fn is_listed(today: Day, court: Name) -> Bool {
+  today.matches.any(
+    other => other.phase is :uncalled and other.courts is some(list) and list.has(court)
+  )
 }
 
 fn is_free(today: Day, court: Name) -> Bool {
@@ -162,8 +189,11 @@ fn is_free(today: Day, court: Name) -> Bool {
     and not today.matches.any(other => other.phase is :playing(latest) and latest.court == court)
 }
 
-fn is_kept(today: Day, court: Name) -> Bool {
-  today.matches.any(other => other.phase is :suspended(latest) and latest.court == court)
+// A suspended match left this court, and may go back to it.
+fn is_awaited(today: Day, court: Name) -> Bool {
+  today.matches.any(
+    other => other.phase is :suspended(latest) and latest.court == court and allows(other, court)
+  )
 }
 
 // ## The rules, as the claims state them

@@ -1,6 +1,8 @@
 import ./day { Scoreboard }
 import ./order { Fixture, Order }
-import ./samples { at_minute, doubles, dry_board, finish, order_of, rain_on, reopen, singles }
+import ./samples {
+  at_minute, doubles, dry_board, finish, only_on, order_of, rain_on, reopen, singles,
+}
 
 type Venue { play: Order, calls: List<Call> = [], board: Scoreboard }
 
@@ -183,4 +185,42 @@ test "a call back ignores a start time that was added since" {
 
   reopen(edit venue.board, "A")
   expect venue.call_all() == "resume M1 on A"
+}
+
+// ## Lists of courts
+
+test "a match takes the first of its list that's free, or else is overtaken" {
+  listed = three_singles().map(fixture => only_on(["C", "A"], fixture))
+  var venue = Venue(["A", "B", "C"], listed + [singles("M4", "Gil", "Hal")])
+  expect venue.call_all() == "start M1 on C, start M2 on A, start M4 on B"
+
+  finish(edit venue.board, "M4", 1)
+  expect venue.verdict_at(2) == :held(:no_court)
+}
+
+test "a match with no list leaves a court until last just while an uncalled match lists it" {
+  final = only_on(["B", "A"], singles("F", ">M1", ">M2"))
+  var venue = Venue(["A", "B", "C"], three_singles() + [final])
+  var without_final = copy venue
+  expect venue.call_all() == "start M1 on C, start M2 on A, start M3 on B"
+
+  finish(edit without_final.board, "F", 1, is_walkover: true)
+  expect without_final.call_all() == "start M1 on A, start M2 on B, start M3 on C"
+}
+
+test "a suspended match prefers its own court, and then chooses as a new one would" {
+  final = only_on(["A"], singles("F", ">M1", "Cat"))
+  var venue = Venue(["A", "B", "C"], three_singles()[..1] + [final])
+  expect venue.call_all() == "start M1 on B"
+  rain_on(edit venue.board, "B")
+  expect venue.call_all() == "resume M1 on C"
+
+  venue.play.matches[0].courts = ["B", "A", "C"]
+  rain_on(edit venue.board, "C")
+  reopen(edit venue.board, "C")
+  expect venue.call_all() == "resume M1 on C"
+
+  rain_on(edit venue.board, "C")
+  reopen(edit venue.board, "B")
+  expect venue.call_all() == "resume M1 on B"
 }
