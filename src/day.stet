@@ -39,12 +39,14 @@ pub type Phase = uncalled | playing(Call) | suspended(Call) | finished(Outcome)
 // be in the match or was ever called to it, which differ if a feeder's result was corrected.
 pub data Standing {
   id: Name,
+  rank: Size,
   sides: [Side; 2],
   players: List<Name>,
   phase: Phase,
   rest: Duration,
   not_before: Moment?,
   courts: List<Text>?,
+  keep_from: Moment?,
 }
 
 // `matches` is in order of rank, and `courts` in order of preference.
@@ -64,12 +66,14 @@ pub fn Day.new(play: Order, calls: [Call], board: Scoreboard) -> Day {
     second = settle(fixture.sides[1], matches, latest?.sides[1])
     matches.push(Standing {
       id: fixture.id,
+      rank,
       sides: [first, second],
       players: known_players(first) + known_players(second) + called_players(fixture.id, calls),
       phase: phase_of(fixture.id, calls, board),
       rest: rest_after(fixture, play),
       not_before: fixture.not_before,
       courts: fixture.courts,
+      keep_from: fixture.keep_from,
     })
   }
 

@@ -88,9 +88,9 @@ pub fn Club.heard(self) -> Text {
   @calls.map(call => "{call.purpose.name} {call.match_id} on {call.court}").join(", ")
 }
 
-pub fn Club.finish(edit self, id: Str, winner: SideNumber, now: Moment) {
+pub fn Club.finish(edit self, id: Str, winner: SideNumber, now: Moment, is_walkover: Bool = false) {
   @board.as_of = now
-  samples.finish(edit @board, id, winner)
+  samples.finish(edit @board, id, winner, is_walkover)
 }
 
 // Lists any JSON at all as a result, even under an id that has one already.

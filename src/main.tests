@@ -409,12 +409,25 @@ fn set_clock(clock: Str) { move_clock(utc(clock) - Clock.now()) }
 // The example, with more fields for its final.
 fn with_final(fields: Str) -> List<u8> { example.replace(`"id": "F"`, `"id": "F", ` + fields) }
 
+test "check sums up a file with a start time and a kept court as it does any other" {
+  fields = each(
+    `"not_before": "2027-06-12T15:00:00+01:00", "courts": ["Centre"], "keep_from": "2027-06-12T12:30:00Z"`,
+    `"courts": ["Court 2", "Centre"]`,
+    `"not_before": null, "courts": null, "keep_from": null`,
+  )
+  at_the_club(() => {
+    write_file("day.json", with_final(fields))
+    expect run_command("check day.json")
+      == CommandResult { stdout: "riverside-saturday: 4 matches on 2 courts\n" }
+  })
+}
+
 test "a time that can't be read is refused by every command, which names the field" {
   command = each("check", "status", "run")
-  field = "not_before"
+  field = each("not_before", "keep_from")
   value = each(`"15:00"`, `"2027-06-12T15:00:00"`, `"2027-06-31T15:00:00Z"`, "1500")
   at_the_club(() => {
-    write_file("day.json", with_final("\"{field}\": {value}"))
+    write_file("day.json", with_final(`"courts": ["Centre"], ` + "\"{field}\": {value}"))
     refusal = run_command("{command} day.json")
     expect refusal.exit_code == 2 and refusal.stdout == "" and not Peers.was_asked
     expect refusal.stderr.contains("matches[2].{field}")
@@ -442,10 +455,11 @@ test "a start time is shown in the referee's zone, with its date if that isn't t
   })
 }
 
-test "a bad list of courts is refused by every command, which names the match" {
+test "a bad or missing list of courts is refused by every command, which names the match" {
   command = each("check", "status", "run")
   (fields, message) = each(
     (`"courts": []`, "F's list of courts is empty"),
+    (`"keep_from": "2027-06-12T13:30:00+01:00"`, "F has keep_from, but no list of courts"),
     (`"courts": ["Centre", "Centre"]`, "F lists the court Centre twice"),
     (`"courts": ["Court 2", "centre"]`, `F lists "centre", which isn't one of the file's courts`),
     (`"courts": ["Centre\n"]`, `F lists "Centre\x0a", which isn't one of the file's courts`),
@@ -527,6 +541,98 @@ test "edited lists move no match that's playing, and two matches swap courts aft
     for court in ["A", "B"] { Peers.reopen(court) }
     wait(10s)
     expect Peers.heard() == "start M1 on A, start M2 on B, resume M1 on B, resume M2 on A"
+  })
+}
+
+fn finals_day() -> Order {
+  final = Fixture {
+    ..only_on(["Centre"], singles("F", ">SF1", ">SF2")),
+    not_before: utc("14:00:00"),
+    keep_from: utc("12:30:00"),
+  }
+
+  semi_finals = [singles("SF1", "Ann", "Bea"), singles("SF2", "Cat", "Dee")]
+  others = [singles("M4", "Eve", "Fay"), singles("M5", "Gil", "Hal")]
+  order_of(["Centre", "B"], semi_finals + [final] + others)
+}
+
+// The worker's next polls have just this `as_of`.
+fn poll_at(clock: Str) {
+  set_clock(clock)
+  Peers.hold_clock(utc(clock))
+  wait(10s)
+}
+
+const before_the_final: Str = "start SF1 on B, start SF2 on Centre, start M4 on B"
+
+// Ann wins at 11:30, and Cat at `clock`.
+fn win_the_semi_finals(clock: Str) {
+  poll_at("10:00:00")
+  expect Peers.heard() == "start SF1 on B, start SF2 on Centre"
+  Peers.finish("SF1", 1, utc("11:30:00"))
+  poll_at("11:30:00")
+  expect Peers.heard() == before_the_final
+  Peers.finish("SF2", 1, utc(clock))
+  poll_at(clock)
+}
+
+test "Centre is kept for the final, which goes on at its start time" {
+  at_the_club(() => {
+    use_order(finals_day())
+    runner = start_command("run day.json")
+    win_the_semi_finals("12:30:00")
+    expect Peers.heard() == before_the_final
+    expect_lines(runner.stdout(), [
+      "F: waiting for its start time, 14:00",
+      "M5: waiting for a court, since Centre is kept for F",
+    ])
+
+    poll_at("13:59:59")
+    expect Peers.heard() == before_the_final
+    poll_at("14:00:00")
+    expect Peers.heard() == "{before_the_final}, start F on Centre"
+  })
+}
+
+test "a match that takes Centre a second before it's kept carries on, and the final waits" {
+  at_the_club(() => {
+    use_order(finals_day())
+    runner = start_command("run day.json")
+    win_the_semi_finals("12:29:59")
+    expect Peers.heard() == "{before_the_final}, start M5 on Centre"
+
+    poll_at("14:00:00")
+    expect_lines(runner.stdout(), ["F: waiting for Centre"])
+    expect Peers.heard() == "{before_the_final}, start M5 on Centre"
+  })
+}
+
+test "a start time on the wrong day is shown, and keeps its court idle until there's a result" {
+  mistyped = Fixture {
+    ..only_on(["A"], singles("M2", "Cat", "Dee")),
+    not_before: time.parse("2027-06-13T10:00:00+02:00"),
+    keep_from: utc("09:00:00"),
+  }
+
+  matches = [singles("M1", "Ann", "Bea"), mistyped, only_on(["A"], singles("M3", "Eve", "Fay"))]
+  at_the_club(() => {
+    set_clock("10:00:00")
+    use_order(order_of(["A"], matches))
+    runner = start_command("run day.json")
+    wait(2s)
+    expect_lines(runner.stdout(), [
+      "M2: waiting for its start time, 2027-06-13 08:00",
+      "M3: waiting for A",
+    ])
+
+    Peers.finish("M1", 1, Clock.now())
+    wait(10s)
+    expect Peers.heard() == "start M1 on A"
+    expect_lines(runner.stdout(), ["M3: waiting for A, since A is kept for M2"])
+
+    Peers.finish("M2", 1, Clock.now(), is_walkover: true)
+    wait(10s)
+    expect Peers.heard() == "start M1 on A, start M3 on A"
   })
 }
 

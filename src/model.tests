@@ -62,17 +62,28 @@ fn Referee.choose(self) -> (Fixture, Text)? {
   }
 
   if not stopped.is_empty() { return none }
+
+  // Going down the list, the referee crosses off each court that's kept.
+  var unkept = free
   for fixture in @play.matches {
-    is_ready = @state(fixture.id) == :to_play
-      and not (fixture.not_before is some(start) and not @has_come(start))
+    if @state(fixture.id) != :to_play { continue }
+    is_ready = not (fixture.not_before is some(start) and not @has_come(start))
       and fixture.sides.all(side => not @team(side).is_empty())
       and @people(fixture).all(player => @is_available(player))
-    if is_ready and @wishes(fixture).first_where(court => free.has(court)) is some(court) {
+    if is_ready and @wishes(fixture).first_where(court => unkept.has(court)) is some(court) {
       return (fixture, court)
     }
+
+    unkept.retain(court => not @is_keeping(fixture, court))
   }
 
   none
+}
+
+fn Referee.is_keeping(self, fixture: Fixture, court: Text) -> Bool {
+  @state(fixture.id) == :to_play
+    and (fixture.keep_from is some(from) and @has_come(from))
+    and @wishes(fixture)[0] == court
 }
 
 type Pick = Int where 0 <= it < 12
@@ -84,12 +95,17 @@ type HalfHours = Int where 0 <= it < 6
 data Entry { is_doubles: Bool, picks: [Pick; 4] }
 
 // What the file says of when and where a match is played.
-data Terms { not_before: HalfHours?, list: [CourtIndex; 3]? }
+data Terms { not_before: HalfHours?, list: [CourtIndex; 3]?, keep_from: HalfHours? }
 
 fn with_terms(take play: Order, terms: [Terms; 16]) -> Order {
   for rank, edit fixture in play.matches {
     fixture.not_before = terms[rank].not_before.map(halves => samples.at_minute(30 * halves))
     fixture.courts = terms[rank].list.map(list => Set.of(list.map(at => courts[at])).keys())
+    fixture.keep_from = if fixture.courts is none {
+      none
+    } else {
+      terms[rank].keep_from.map(halves => samples.at_minute(30 * halves))
+    }
   }
 
   order.parse(json.encode(play)) catch e { panic("a good file was refused: {e}") }

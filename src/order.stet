@@ -29,6 +29,7 @@ pub data Fixture {
   sides: [Side; 2],
   not_before: Moment? = none,
   courts: List<Text>? = none,
+  keep_from: Moment? = none,
 }
 
 pub data Rest { after_singles: Minutes, after_doubles: Minutes }
@@ -50,6 +51,7 @@ pub type Mistake =
   | empty_list(Name)
   | unknown_on_list(id: Name, court: Text)
   | repeated_on_list(id: Name, court: Text)
+  | nothing_to_keep(Name)
 
 pub Mistake is Shown {
   fn text(self) -> Text {
@@ -65,6 +67,7 @@ pub Mistake is Shown {
       :empty_list(id) => "{id}'s list of courts is empty"
       :unknown_on_list(id, court) => "{id} lists \"{court}\", which isn't one of the file's courts"
       :repeated_on_list(id, court) => "{id} lists the court {court} twice"
+      :nothing_to_keep(id) => "{id} has keep_from, but no list of courts"
     }
   }
 }
@@ -108,6 +111,10 @@ fn check_courts(courts: [Name]) {
 }
 
 fn check_list(fixture: Fixture, courts: [Name]) {
+  if fixture.courts is none and fixture.keep_from is not none {
+    fail Mistake.nothing_to_keep(fixture.id)
+  }
+
   list = fixture.courts else return
   if list.is_empty() { fail Mistake.empty_list(fixture.id) }
   for at, court in list {

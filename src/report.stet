@@ -88,6 +88,7 @@ fn hold_text(hold: Hold, standing: Standing, as_of: Moment, local: Zone) -> Text
     :start_time(start) => "its start time, {start_text(start, as_of, local)}"
     :suspended_first(id) => "{id}, which is suspended, to resume first"
     :no_court => courts_text(standing)
+    :kept(court, id) => "{courts_text(standing)}, since {court} is kept for {id}"
   }
 }
 

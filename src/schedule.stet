@@ -9,6 +9,7 @@ pub type Hold =
   | start_time(Moment)
   | suspended_first(Name)
   | no_court
+  | kept(court: Name, match_id: Name)
 
 // `settled` is for a match that's playing or finished.
 pub type Verdict = ready(Call) | held(Hold) | settled
@@ -98,7 +99,8 @@ pub fn verdict(today: Day, standing: Standing) -> Verdict {
     return :held(:suspended_first(other.id))
   }
 
-  court = court_for(today, standing) else return :held(:no_court)
+  free = free_courts(today, standing)
+  court = court_for(today, standing, free) else return :held(court_hold(today, standing, free))
   state = today.board.courts.get(court) else panic("a free court is on the scoreboard")
   :ready(Call {
     number: today.calls.size + 1,
@@ -151,26 +153,47 @@ fn shared_player(other: Standing, players: [Name]) -> Name? {
   players.first_where(player => other.players.has(player))
 }
 
+// The free courts that a match is allowed, in its list's order, or if it has none, in the file's.
+fn free_courts(today: Day, standing: Standing) -> List<Name> {
+  list = standing.courts else return today.courts.filter(court => is_free(today, court))
+  list.map(court => Name(court)).filter(court => is_free(today, court))
+}
+
 // A suspended match has first claim on its own court, if its list allows that. A match with no list
 // leaves the courts that others have listed until last.
-fn court_for(today: Day, standing: Standing) -> Name? {
+fn court_for(today: Day, standing: Standing, free: [Name]) -> Name? {
   if standing.phase is :suspended(latest)
       and allows(standing, latest.court)
       and is_free(today, latest.court) {
     return latest.court
   }
 
-  if standing.courts is some(list) {
-    return Name(try list.first_where(court => can_take(today, Name(court))))
-  }
-
-  first = try today.courts.first_where(court => can_take(today, court))
-  today.courts.first_where(court => can_take(today, court) and not is_listed(today, court))
+  first = try free.first_where(court => can_take(today, standing, court))
+  if standing.courts is not none { return first }
+  free.first_where(court => not is_listed(today, court) and can_take(today, standing, court))
     else first
 }
 
-fn can_take(today: Day, court: Name) -> Bool {
-  is_free(today, court) and not is_awaited(today, court)
+fn can_take(today: Day, standing: Standing, court: Name) -> Bool {
+  not is_awaited(today, court) and kept_for(today, standing, court) is none
+}
+
+// The highest-ranked match for which this one has to keep off the court. A call back needn't.
+fn kept_for(today: Day, standing: Standing, court: Name) -> Name? {
+  if standing.phase is not :uncalled { return none }
+  today.matches.first_where(other => other.rank < standing.rank and keeps(today, other, court))?.id
+}
+
+fn keeps(today: Day, standing: Standing, court: Name) -> Bool {
+  standing.phase is :uncalled
+    and (standing.keep_from is some(from) and from <= today.board.as_of)
+    and (standing.courts is some(list) and list.first() == court)
+}
+
+// If a new match can't have a free court that it's allowed, then each of those is kept.
+fn court_hold(today: Day, standing: Standing, free: [Name]) -> Hold {
+  court = free.first() else return :no_court
+  if kept_for(today, standing, court) is some(id) { :kept(court, id) } else { :no_court }
 }
 
 fn allows(standing: Standing, court: Name) -> Bool {

@@ -224,3 +224,52 @@ test "a suspended match prefers its own court, and then chooses as a new one wou
   reopen(edit venue.board, "B")
   expect venue.call_all() == "resume M1 on B"
 }
+
+// ## Keeping a court
+
+fn keeping(courts: [Str], minute: Int, fixture: Fixture) -> Fixture {
+  Fixture { ..only_on(courts, fixture), keep_from: at_minute(minute) }
+}
+
+test "only the first court on a list is kept, only from its time, and only from lower ranks" {
+  final = keeping(["A", "B"], 30, singles("F", ">M1", "Gil"))
+  var venue = Venue(["A", "B"], three_singles()[..1] + [final] + three_singles()[1..])
+  venue.board.as_of = at_minute(30) - 1ms
+  var early = copy venue
+  expect early.call_all() == "start M1 on A, start M2 on B"
+
+  venue.board.as_of = at_minute(30)
+  expect venue.call_all() == "start M1 on A, start M2 on B"
+  for id in ["M1", "M2"] { finish(edit venue.board, id, 1) }
+  expect venue.call_all() == "start M3 on B"
+}
+
+test "a court is no longer kept once its match is called, even to another court" {
+  final = keeping(["A", "B"], 0, singles("F", "Gil", "Hal"))
+  var venue = Venue(["A", "B"], [final] + three_singles())
+  rain_on(edit venue.board, "A")
+  expect venue.call_all() == "start F on B"
+  reopen(edit venue.board, "A")
+  expect venue.call_all() == "start M1 on A"
+}
+
+test "a wait names the first free court that's kept, and the highest match that it's kept for" {
+  finals = [("F1", "C"), ("F2", "B"), ("F3", "B"), ("F4", "A")].map(((id, court)) => Fixture {
+    ..keeping([court], 0, singles(id, "Gil", "Hal")),
+    not_before: at_minute(60),
+  })
+
+  others = [singles("M1", "Ann", "Bea"), only_on(["A", "C", "B"], singles("M2", "Cat", "Dee"))]
+  var venue = Venue(["A", "B", "C"], finals + others)
+  rain_on(edit venue.board, "A")
+  expect venue.verdict_at(4) == :held(:kept("B", "F2"))
+  expect venue.verdict_at(5) == :held(:kept("C", "F1"))
+}
+
+test "a call back may take a kept court" {
+  final = Fixture { ..keeping(["A"], 0, singles("F", "Gil", "Hal")), not_before: at_minute(60) }
+  var venue = Venue(["A", "B"], [final] + three_singles())
+  expect venue.call_all() == "start M1 on B"
+  rain_on(edit venue.board, "B")
+  expect venue.call_all() == "resume M1 on A"
+}
