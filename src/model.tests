@@ -1,7 +1,10 @@
-// Compares the calls with those of a referee who follows the day an event at a time, with a pencil.
+// Compares the calls, and the reasons for waiting, with those of a referee who follows the day an
+// event at a time, with a pencil.
 import json
+import zone { Zone }
 import ./day { Call, Day, SideNumber }
 import ./order { Fixture, Name, Order, Side }
+import ./report
 import ./samples
 import ./schedule
 
@@ -84,6 +87,55 @@ fn Referee.is_keeping(self, fixture: Fixture, court: Text) -> Bool {
   @state(fixture.id) == :to_play
     and (fixture.keep_from is some(from) and @has_come(from))
     and @wishes(fixture)[0] == court
+}
+
+type Reason = exactly(Text) | mentions(Text)
+
+// Why a match waits, once every call that's due has been made.
+fn Referee.reason(self, fixture: Fixture) -> Reason {
+  if fixture.sides.any(side => @team(side).is_empty()) { return :mentions("the winner of") }
+  people = @people(fixture)
+  if courts.any(
+    court => @match_on(court) is some(other) and @people(other).any(player => people.has(player))
+  ) {
+    return :mentions("who is playing")
+  }
+
+  rested_at = people.filter_map(player => @rested_at.get(player)).max() else 0
+  is_new = @state(fixture.id) == :to_play
+  if is_new
+      and fixture.not_before is some(start)
+      and not @has_come(start)
+      and samples.at_minute(rested_at) <= start {
+    return :exactly("its start time, {report.clock_text(start, Zone.new_utc())}")
+  }
+
+  if rested_at > @minute { return :mentions("who rests until") }
+  if is_new and @states.any((_, state) => state is :stopped_on(_)) {
+    return :mentions("to resume first")
+  }
+
+  wanted = fixture.courts.map(list => list.join(" or ")) else "a court"
+  for court in fixture.courts else courts {
+    if is_new and not @closed.has(court) and @match_on(court) is none {
+      keeper =
+        @play.matches.first_where(other => @is_keeping(other, court)) else panic("{court} is idle")
+      return :exactly("{wanted}, since {court} is kept for {keeper.id}")
+    }
+  }
+
+  :exactly(wanted)
+}
+
+fn expect_reasons(referee: Referee, today: Day) {
+  for rank, fixture in referee.play.matches {
+    if referee.state(fixture.id) is :on(_) | :won_by(_) { continue }
+    line = report.match_line(today, today.matches[rank], Zone.new_utc()).cut(';').0
+    match referee.reason(fixture) {
+      :exactly(reason) => expect line.cut_text("waiting for ").1 == reason
+      :mentions(words) => expect line.contains(words)
+    }
+  }
 }
 
 type Pick = Int where 0 <= it < 12
@@ -171,6 +223,7 @@ fn follow_the_day(editions: [Order], batches: [[Step; 3]; 16]) {
     }
 
     expect schedule.next_call(Day(play, calls, board)) is none
+    expect_reasons(referee, Day(play, calls, board))
     for step in batch {
       match step {
         :result(at, winner) => {
