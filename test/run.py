@@ -67,13 +67,15 @@ class CheckingClub(services.Club):
         return result and now >= datetime.datetime.fromisoformat(result["ended_at"]) + rest
 
 
-def test_a_whole_tournament_in_one_day(example, size=256):
+def tournament(example, size):
     players = [f"Player {n}" for n in range(size)]
     singles = knockout("singles", [[player] for player in players])
     doubles = knockout("doubles", [players[n:n + 2] for n in range(0, size, 2)])
-    order = {**example, "courts": [f"Court {n}" for n in range(24)], "matches": singles + doubles}
-    club = CheckingClub(order["courts"])
-    worker = start(club, order, 0)
+    return {**example, "courts": [f"Court {n}" for n in range(24)], "matches": singles + doubles}
+
+
+def play_out(club, order, port_offset):
+    worker = start(club, order, port_offset)
     out, err = finish(worker)
     assert (worker.returncode, err) == (0, ""), (worker.returncode, err)
     assert out.endswith("Every match has a result.\n"), out[-500:]
@@ -81,6 +83,45 @@ def test_a_whole_tournament_in_one_day(example, size=256):
     started = [call["match_id"] for call in club.calls if call["purpose"] == "start"]
     assert sorted(started) == sorted(match["id"] for match in order["matches"])
     assert any(call["purpose"] == "resume" for call in club.calls)
+    return out
+
+
+def test_a_whole_tournament_in_one_day(example, size=256):
+    order = tournament(example, size)
+    play_out(CheckingClub(order["courts"]), order, 0)
+
+
+class ShowCourtClub(CheckingClub):
+    """Also notes any call that's early, off its match's list, or to a kept court."""
+
+    def __init__(self, order):
+        super().__init__(order["courts"])
+        self.uncalled = list(order["matches"])
+        self.matches = {match["id"]: match for match in order["matches"]}
+
+    def announce(self, call):
+        match, now = self.matches[call["match_id"]], services.timestamp(self.minute)
+        is_wrong = call["court"] not in match.get("courts", self.courts)
+        if call["purpose"] == "start":
+            higher = self.uncalled[:self.uncalled.index(match)]
+            kept = [other["courts"][0] for other in higher if "keep_from" in other and other["keep_from"] <= now]
+            is_wrong = is_wrong or call["court"] in kept or match.get("not_before", now) > now
+            self.uncalled.remove(match)
+        if is_wrong:
+            self.wronged.append((now, call))
+        return super().announce(call)
+
+
+def test_a_whole_tournament_with_start_times_and_show_courts(example, size=256):
+    order = tournament(example, size)
+    for rank, match in enumerate(order["matches"]):
+        if rank % 3 == 0:
+            match["courts"] = [f"Court {(rank + n) % 7}" for n in range(3)]
+        if rank % 5 == 0:
+            match["not_before"] = services.timestamp(8 * rank)
+        if rank % 15 == 0:
+            match["keep_from"] = services.timestamp(4 * rank)
+    assert " is kept for " in play_out(ShowCourtClub(order), order, 6)
 
 
 def test_a_stop_reports_the_call_in_flight(example):
@@ -207,6 +248,7 @@ def test_a_full_disk_doesnt_stop_the_day(example):
 if __name__ == "__main__":
     example = json.loads((EXAMPLE / "day.json").read_text())
     test_a_whole_tournament_in_one_day(example)
+    test_a_whole_tournament_with_start_times_and_show_courts(example)
     test_a_stop_reports_the_call_in_flight(example)
     test_a_paused_terminal_holds_no_call_back_until_the_rain(example)
     test_a_frozen_worker_doesnt_act_on_what_it_asked_before(example)
