@@ -59,6 +59,7 @@ pub fn Day.new(play: Order, calls: [Call], board: Scoreboard) -> Day {
   for rank, fixture in play.matches {
     invariant matches.size == rank
     invariant every at in 0..rank { describes(matches[at], play.matches[at], play, calls, board) }
+    invariant every at in 0..rank { has_terms_of(matches[at], at, play.matches[at]) }
     invariant every at in 0..rank { is_filled(matches[at], at, play, calls, board) }
 
     latest = calls.last_where(call => call.match_id == fixture.id)
@@ -87,6 +88,7 @@ pub spec fn mirrors(today: Day, play: Order, calls: [Call], board: Scoreboard) -
     and today.matches.size == play.matches.size
     and every at, fixture in play.matches {
       describes(today.matches[at], fixture, play, calls, board)
+        and has_terms_of(today.matches[at], at, fixture)
         and is_filled(today.matches[at], at, play, calls, board)
     }
 }
@@ -106,6 +108,13 @@ spec fn describes(
         every player in call.sides[0] + call.sides[1] { standing.players.has(player) }
       }
     }
+}
+
+spec fn has_terms_of(standing: Standing, rank: Int, fixture: Fixture) -> Bool {
+  standing.rank == rank
+    and standing.not_before == fixture.not_before
+    and standing.courts == fixture.courts
+    and standing.keep_from == fixture.keep_from
 }
 
 spec fn is_filled(

@@ -1,7 +1,7 @@
 // What must never happen to a player. These claims speak only of the order of play, the calls that
 // were announced and the scoreboard, so they also cover how a Day is worked out from those.
 import ./day { Call, Court, Day, Scoreboard }
-import ./order { Fixture, Name, Order }
+import ./order { Fixture, Name, Order, is_playable }
 import ./places { is_in, place }
 import ./schedule { next_call }
 
@@ -95,6 +95,47 @@ pub proof fn unfinished_matches_come_first(
       next.court != call.court
     }
   }
+}
+
+// Nobody is sent on early, or to a court that their match's list leaves out, even after rain.
+pub proof fn a_match_is_played_as_advertised(
+  play: Order,
+  calls: [Call],
+  board: Scoreboard,
+  rank: Size,
+) {
+  require is_playable(play), rank < play.matches.size
+
+  claim if next_call(Day(play, calls, board)) is some(next)
+      and next.match_id == play.matches[rank].id {
+    fixture = play.matches[rank]
+    (if fixture.courts is some(list) { list.has(next.court) })
+      and if next.purpose is :start and fixture.not_before is some(start) { board.as_of >= start }
+  }
+}
+
+// A match never finds that one of lower rank was started on the court that was being kept for it.
+pub proof fn a_kept_court_isnt_given_away(
+  play: Order,
+  calls: [Call],
+  board: Scoreboard,
+  rank: Size,
+  lower: Size,
+) {
+  require is_playable(play), rank < lower < play.matches.size
+
+  claim if next_call(Day(play, calls, board)) is some(next)
+      and next.purpose is :start
+      and next.match_id == play.matches[lower].id {
+    not is_kept_for(play.matches[rank], next.court, calls, board)
+  }
+}
+
+pub spec fn is_kept_for(fixture: Fixture, court: Text, calls: [Call], board: Scoreboard) -> Bool {
+  not board.results.has(fixture.id)
+    and latest(fixture.id, calls) is none
+    and (fixture.keep_from is some(from) and board.as_of >= from)
+    and (fixture.courts is some(list) and list.first() == court)
 }
 
 spec fn share_a_player(one: Call, other: Call) -> Bool {

@@ -72,10 +72,19 @@ pub Mistake is Shown {
   }
 }
 
-// What the rules take for granted: there's a court, an id names one match, and a feeder is listed
-// before the match that waits on it.
+// What the rules take for granted: there's a court, an id names one match, a feeder is listed
+// before the match that waits on it, and a match's list has some of the file's courts.
 pub spec fn is_playable(order: Order) -> Bool {
-  not order.courts.is_empty() and is_draw(order.matches)
+  not order.courts.is_empty()
+    and is_draw(order.matches)
+    and every fixture in order.matches { has_good_list(fixture, order.courts) }
+}
+
+spec fn has_good_list(fixture: Fixture, courts: [Name]) -> Bool {
+  list = fixture.courts else return fixture.keep_from is none
+  not list.is_empty() and every court in list {
+    any known in courts { known == court }
+  }
 }
 
 pub spec fn is_draw(matches: [Fixture]) -> Bool {
@@ -111,6 +120,8 @@ fn check_courts(courts: [Name]) {
 }
 
 fn check_list(fixture: Fixture, courts: [Name]) {
+  claim if succeeds { has_good_list(fixture, courts) }
+
   if fixture.courts is none and fixture.keep_from is not none {
     fail Mistake.nothing_to_keep(fixture.id)
   }

@@ -2,8 +2,8 @@
 // conditions speak only of the order of play, the calls that were announced and the scoreboard.
 // `mirrors` is what Day.new claims of the day that it works out from those.
 import ./day { Call, Day, Scoreboard, mirrors }
-import ./harms { is_interrupted, latest, rest }
-import ./order { Name, Order, is_playable }
+import ./harms { is_interrupted, is_kept_for, latest, rest }
+import ./order { Fixture, Name, Order, is_playable }
 import ./places { is_in, place }
 import ./schedule {
   could_resume, could_start, everyone_has_rested, is_open_and_empty, is_spare, next_call,
@@ -16,27 +16,31 @@ pub proof fn a_new_match_gets_its_turn(
   calls: [Call],
   board: Scoreboard,
   rank: Size,
+  court: Name,
 ) {
   require mirrors(today, play, calls, board)
   require rank < play.matches.size, has_its_players(rank, play, calls, board)
   require not board.results.has(play.matches[rank].id), latest(play.matches[rank].id, calls) is none
   require every fixture in play.matches { not is_suspended(fixture.id, calls, board) }
-  require any court in play.courts { is_free(court, play, calls, board) }
+  require is_past_its_start(play.matches[rank], board)
+  require play.courts.has(court),
+    may_use(play.matches[rank], court),
+    is_free(court, play, calls, board)
+  require every at in 0..rank { not is_kept_for(play.matches[at], court, calls, board) }
 
   claim next_call(today) is some(next)
     and any at in 0..=rank { play.matches[at].id == next.match_id }
 
   phases_agree(today, play, calls, board)
   players_are_ready(today, rank, play, calls, board)
-  prove every court in play.courts {
-    if is_free(court, play, calls, board) { is_open_and_empty(today, court) }
-  }
-
+  prove is_open_and_empty(today, court)
   prove nothing_is_suspended(today)
+  prove is_spare(today, today.matches[rank], court)
   prove could_start(today, today.matches[rank])
 }
 
-// It can have its own court, or one that no suspended match is waiting for.
+// If its list allows, it can have its own court, or one that no suspended match may go back to.
+// Start times and kept courts make no difference.
 pub proof fn a_suspended_match_gets_its_turn(
   today: Day,
   play: Order,
@@ -48,9 +52,10 @@ pub proof fn a_suspended_match_gets_its_turn(
   require mirrors(today, play, calls, board)
   require rank < play.matches.size, has_its_players(rank, play, calls, board)
   require is_suspended(play.matches[rank].id, calls, board), is_free(court, play, calls, board)
+  require may_use(play.matches[rank], court)
   require latest(play.matches[rank].id, calls)?.court == court
     or (play.courts.has(court) and every other in play.matches {
-      if is_suspended(other.id, calls, board) { latest(other.id, calls)?.court != court }
+      if may_go_back(other, calls, board) { latest(other.id, calls)?.court != court }
     })
 
   claim next_call(today) is some(next)
@@ -60,14 +65,16 @@ pub proof fn a_suspended_match_gets_its_turn(
   phases_agree(today, play, calls, board)
   players_are_ready(today, rank, play, calls, board)
   prove is_open_and_empty(today, court)
-  prove latest(play.matches[rank].id, calls)?.court == court or is_spare(today, court)
+  prove latest(play.matches[rank].id, calls)?.court == court
+    or is_spare(today, today.matches[rank], court)
 
   // This is the condition under which next_call promises a call.
   prove could_resume(today, today.matches[rank])
 }
 
 // However the day has gone, matches never wait on each other for good. Once the courts are open and
-// empty and everyone has rested, something is called, until every match has a result.
+// empty, everyone has rested and the start times have come, something is called, until every match
+// has a result. That holds whatever courts are listed or kept.
 pub proof fn the_day_is_never_stuck(today: Day, play: Order, calls: [Call], board: Scoreboard) {
   require mirrors(today, play, calls, board), is_playable(play)
   require every call in calls { play.courts.has(call.court) }
@@ -78,23 +85,41 @@ pub proof fn the_day_is_never_stuck(today: Day, play: Order, calls: [Call], boar
     }
   }
 
+  require every fixture in play.matches {
+    if not board.results.has(fixture.id) and latest(fixture.id, calls) is none {
+      is_past_its_start(fixture, board)
+    }
+  }
+
   claim (next_call(today) is none)
     == every fixture in play.matches { board.results.has(fixture.id) }
 
   prove every fixture in play.matches { not is_playing(fixture.id, calls, board) }
 
-  if play.matches.find_where(fixture => is_suspended(fixture.id, calls, board)) is some(rank) {
+  if play.matches.find_where(fixture => may_go_back(fixture, calls, board)) is some(rank) {
     if latest(play.matches[rank].id, calls) is some(call) {
       prove place(play, calls, board, rank, 0) is not none
         and place(play, calls, board, rank, 1) is not none
       a_suspended_match_gets_its_turn(today, play, calls, board, rank, call.court)
     }
+  } else if play.matches.find_where(fixture => is_suspended(fixture.id, calls, board))
+      is some(rank) {
+    // No suspended match may go back to its own court, so none of them holds a court up.
+    prove place(play, calls, board, rank, 0) is not none
+      and place(play, calls, board, rank, 1) is not none
+    some_court_is_allowed(play, rank)
+    if play.courts.first_where(court => may_use(play.matches[rank], court)) is some(court) {
+      a_suspended_match_gets_its_turn(today, play, calls, board, rank, court)
+    }
   } else if play.matches.find_where(fixture => not board.results.has(fixture.id)) is some(rank) {
-    // This is the first match with no result, so both of its feeders have winners.
+    // This is the first match with no result, so both of its feeders have winners, and no court is
+    // kept from it.
     places_are_filled(play, calls, board, rank, 0)
     places_are_filled(play, calls, board, rank, 1)  // The prover can find this half by itself.
-    prove is_free(play.courts[0], play, calls, board)
-    a_new_match_gets_its_turn(today, play, calls, board, rank)
+    some_court_is_allowed(play, rank)
+    if play.courts.first_where(court => may_use(play.matches[rank], court)) is some(court) {
+      a_new_match_gets_its_turn(today, play, calls, board, rank, court)
+    }
   }
 }
 
@@ -126,6 +151,18 @@ proof fn phases_agree(today: Day, play: Order, calls: [Call], board: Scoreboard)
   }
 
   claim every at, fixture in play.matches { today.matches[at].rest == rest(play, fixture) }
+}
+
+proof fn some_court_is_allowed(play: Order, rank: Size) {
+  require is_playable(play), rank < play.matches.size
+
+  claim any court in play.courts { may_use(play.matches[rank], court) }
+
+  if play.matches[rank].courts is some(list) {
+    prove any known in play.courts { known == list[0] }
+  } else {
+    prove may_use(play.matches[rank], play.courts[0])
+  }
 }
 
 proof fn places_are_filled(play: Order, calls: [Call], board: Scoreboard, rank: Size, side: Int) {
@@ -166,6 +203,20 @@ spec fn is_free(court: Name, play: Order, calls: [Call], board: Scoreboard) -> B
   board.courts.get(court)?.is_open == true and every fixture in play.matches {
     if is_playing(fixture.id, calls, board) { latest(fixture.id, calls)?.court != court }
   }
+}
+
+spec fn is_past_its_start(fixture: Fixture, board: Scoreboard) -> Bool {
+  if fixture.not_before is some(start) { board.as_of >= start }
+}
+
+spec fn may_use(fixture: Fixture, court: Name) -> Bool {
+  if fixture.courts is some(list) { list.has(court) }
+}
+
+spec fn may_go_back(fixture: Fixture, calls: [Call], board: Scoreboard) -> Bool {
+  is_suspended(fixture.id, calls, board)
+    and latest(fixture.id, calls) is some(call)
+    and may_use(fixture, call.court)
 }
 
 spec fn is_playing(id: Name, calls: [Call], board: Scoreboard) -> Bool {

@@ -3,8 +3,8 @@ import ./day { Call, Day, Scoreboard, mirrors, named }
 import ./order { Name, Order }
 import ./places { is_in, place }
 import ./schedule {
-  is_open_and_empty, is_ready, is_spare, next_call, nobody_is_on_court, everyone_has_rested,
-  nothing_is_suspended,
+  is_on_no_list, is_open_and_empty, is_ready, is_spare, next_call, nobody_is_on_court,
+  everyone_has_rested, nothing_is_suspended,
 }
 
 // Neither the order of a scoreboard's results and courts makes any difference, nor a result for a
@@ -30,11 +30,17 @@ proof fn same_call(one: Day, other: Day) {
 proof fn readiness_agrees(one: Day, other: Day) {
   require agree(one, other)
 
-  claim every court: Name {
+  claim every court: Text {
     is_open_and_empty(one, court) == is_open_and_empty(other, court)
   }
 
-  claim every court: Name { is_spare(one, court) == is_spare(other, court) }
+  claim every court: Text { is_on_no_list(one, court) == is_on_no_list(other, court) }
+  claim every at, standing in one.matches {
+    every court: Text {
+      is_spare(one, standing, court) == is_spare(other, other.matches[at], court)
+    }
+  }
+
   claim every at, standing in one.matches {
     is_ready(one, standing) == is_ready(other, other.matches[at])
   }
@@ -93,6 +99,10 @@ spec fn agree(one: Day, other: Day) -> Bool {
       standing.id == twin.id
         and standing.phase == twin.phase
         and standing.rest == twin.rest
+        and standing.rank == twin.rank
+        and standing.not_before == twin.not_before
+        and standing.courts == twin.courts
+        and standing.keep_from == twin.keep_from
         and named(standing.sides[0]) == named(twin.sides[0])
         and named(standing.sides[1]) == named(twin.sides[1])
         and every player: Name { standing.players.has(player) == twin.players.has(player) }

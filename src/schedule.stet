@@ -9,7 +9,7 @@ pub type Hold =
   | start_time(Moment)
   | suspended_first(Name)
   | no_court
-  | kept(court: Name, match_id: Name)
+  | kept(court: Text, match_id: Name)
 
 // `settled` is for a match that's playing or finished.
 pub type Verdict = ready(Call) | held(Hold) | settled
@@ -106,7 +106,7 @@ pub fn verdict(today: Day, standing: Standing) -> Verdict {
     number: today.calls.size + 1,
     match_id: standing.id,
     purpose: if is_new { :start } else { :resume },
-    court,
+    court: Name(court),
     sides: [first, second],
     stoppages: state.stoppages,
   })
@@ -154,14 +154,18 @@ fn shared_player(other: Standing, players: [Name]) -> Name? {
 }
 
 // The free courts that a match is allowed, in its list's order, or if it has none, in the file's.
-fn free_courts(today: Day, standing: Standing) -> List<Name> {
-  list = standing.courts else return today.courts.filter(court => is_free(today, court))
-  list.map(court => Name(court)).filter(court => is_free(today, court))
+fn free_courts(today: Day, standing: Standing) -> List<Text> {
+  allowed: [Text] = if standing.courts is some(list) { list } else { today.courts }
+  allowed.filter(court => is_free(today, court))
 }
 
 // A suspended match has first claim on its own court, if its list allows that. A match with no list
 // leaves the courts that others have listed until last.
-fn court_for(today: Day, standing: Standing, free: [Name]) -> Name? {
+fn court_for(today: Day, standing: Standing, free: [Text]) -> Text? {
+  proved require free == free_courts(today, standing)
+  claim if result is some(court) { is_best_court(today, standing, court) }
+  claim (result is not none) == (can_go_back(today, standing) or has_a_court(today, standing))
+
   if standing.phase is :suspended(latest)
       and allows(standing, latest.court)
       and is_free(today, latest.court) {
@@ -174,46 +178,52 @@ fn court_for(today: Day, standing: Standing, free: [Name]) -> Name? {
     else first
 }
 
-fn can_take(today: Day, standing: Standing, court: Name) -> Bool {
+fn can_take(today: Day, standing: Standing, court: Text) -> Bool {
+  claim is_spare(today, standing, court) == (result and is_open_and_empty(today, court))
+
   not is_awaited(today, court) and kept_for(today, standing, court) is none
 }
 
 // The highest-ranked match for which this one has to keep off the court. A call back needn't.
-fn kept_for(today: Day, standing: Standing, court: Name) -> Name? {
+fn kept_for(today: Day, standing: Standing, court: Text) -> Name? {
   if standing.phase is not :uncalled { return none }
   today.matches.first_where(other => other.rank < standing.rank and keeps(today, other, court))?.id
 }
 
-fn keeps(today: Day, standing: Standing, court: Name) -> Bool {
+fn keeps(today: Day, standing: Standing, court: Text) -> Bool {
   standing.phase is :uncalled
     and (standing.keep_from is some(from) and from <= today.board.as_of)
     and (standing.courts is some(list) and list.first() == court)
 }
 
 // If a new match can't have a free court that it's allowed, then each of those is kept.
-fn court_hold(today: Day, standing: Standing, free: [Name]) -> Hold {
+fn court_hold(today: Day, standing: Standing, free: [Text]) -> Hold {
   court = free.first() else return :no_court
   if kept_for(today, standing, court) is some(id) { :kept(court, id) } else { :no_court }
 }
 
-fn allows(standing: Standing, court: Name) -> Bool {
+fn allows(standing: Standing, court: Text) -> Bool {
   list = standing.courts else return true
   list.has(court)
 }
 
-fn is_listed(today: Day, court: Name) -> Bool {
+fn is_listed(today: Day, court: Text) -> Bool {
+  claim result != is_on_no_list(today, court)
+
   today.matches.any(
     other => other.phase is :uncalled and other.courts is some(list) and list.has(court)
   )
 }
 
-fn is_free(today: Day, court: Name) -> Bool {
+fn is_free(today: Day, court: Text) -> Bool {
+  claim result == is_open_and_empty(today, court)
+
   (today.board.courts.get(court) is some(state) and state.is_open)
     and not today.matches.any(other => other.phase is :playing(latest) and latest.court == court)
 }
 
 // A suspended match left this court, and may go back to it.
-fn is_awaited(today: Day, court: Name) -> Bool {
+fn is_awaited(today: Day, court: Text) -> Bool {
   today.matches.any(
     other => other.phase is :suspended(latest) and latest.court == court and allows(other, court)
   )
@@ -239,7 +249,7 @@ pub spec fn everyone_has_rested(today: Day, players: [Name]) -> Bool {
   }
 }
 
-pub spec fn is_open_and_empty(today: Day, court: Name) -> Bool {
+pub spec fn is_open_and_empty(today: Day, court: Text) -> Bool {
   (today.board.courts.get(court) is some(state) and state.is_open)
     and every other in today.matches {
       if other.phase is :playing(latest) { latest.court != court }
@@ -272,8 +282,9 @@ pub spec fn is_ready(today: Day, standing: Standing) -> Bool {
 
 pub spec fn could_start(today: Day, standing: Standing) -> Bool {
   standing.phase is :uncalled
+    and is_due(today, standing)
     and nothing_is_suspended(today)
-    and (any court in today.courts { is_open_and_empty(today, court) })
+    and has_a_court(today, standing)
     and standing.sides[0] is :players(first)
     and standing.sides[1] is :players(second)
     and nobody_is_on_court(today, first + second)
@@ -281,28 +292,79 @@ pub spec fn could_start(today: Day, standing: Standing) -> Bool {
 }
 
 pub spec fn could_resume(today: Day, standing: Standing) -> Bool {
-  standing.phase is :suspended(latest)
-    and (is_open_and_empty(today, latest.court)
-      or any court in today.courts { is_spare(today, court) })
+  standing.phase is :suspended(_)
+    and (can_go_back(today, standing) or has_a_court(today, standing))
     and standing.sides[0] is :players(first)
     and standing.sides[1] is :players(second)
     and nobody_is_on_court(today, first + second)
     and everyone_has_rested(today, first + second)
 }
 
-// A suspended match's own court if it can have that, and otherwise the first that's spare.
-pub spec fn is_best_court(today: Day, standing: Standing, court: Name) -> Bool {
-  if standing.phase is :suspended(latest) and is_open_and_empty(today, latest.court) {
-    return court == latest.court
-  }
+pub spec fn is_due(today: Day, standing: Standing) -> Bool {
+  if standing.not_before is some(start) { start <= today.board.as_of }
+}
 
-  is_spare(today, court) and any at, listed in today.courts {
-    listed == court and every earlier in 0..at { not is_spare(today, today.courts[earlier]) }
+pub spec fn is_allowed(standing: Standing, court: Text) -> Bool {
+  if standing.courts is some(list) { list.has(court) }
+}
+
+pub spec fn can_go_back(today: Day, standing: Standing) -> Bool {
+  standing.phase is :suspended(latest)
+    and is_allowed(standing, latest.court)
+    and is_open_and_empty(today, latest.court)
+}
+
+pub spec fn has_a_court(today: Day, standing: Standing) -> Bool {
+  if standing.courts is some(list) {
+    any court in list { is_spare(today, standing, court) }
+  } else {
+    any court in today.courts { is_spare(today, standing, court) }
   }
 }
 
-pub spec fn is_spare(today: Day, court: Name) -> Bool {
-  is_open_and_empty(today, court) and every other in today.matches {
-    if other.phase is :suspended(latest) { latest.court != court }
+// A suspended match's own court if it can have that, and otherwise the first of its list that's
+// spare. With no list, it's the file's first spare one that nobody has listed, if there is one.
+pub spec fn is_best_court(today: Day, standing: Standing, court: Text) -> Bool {
+  if standing.phase is :suspended(latest) and can_go_back(today, standing) {
+    return court == latest.court
+  }
+
+  if standing.courts is some(list) {
+    return list.first_where(listed => is_spare(today, standing, listed)) == court
+  }
+
+  unlisted = today.courts.first_where(
+    other => is_spare(today, standing, other) and is_on_no_list(today, other)
+  )
+  (unlisted else today.courts.first_where(other => is_spare(today, standing, other))) == court
+}
+
+pub spec fn is_spare(today: Day, standing: Standing, court: Text) -> Bool {
+  is_open_and_empty(today, court)
+    and nobody_will_go_back(today, court)
+    and (standing.phase is not :uncalled or is_unkept(today, standing, court))
+}
+
+pub spec fn nobody_will_go_back(today: Day, court: Text) -> Bool {
+  every other in today.matches {
+    if other.phase is :suspended(latest) and is_allowed(other, court) { latest.court != court }
+  }
+}
+
+// It isn't being kept for any match of higher rank than this one.
+pub spec fn is_unkept(today: Day, standing: Standing, court: Text) -> Bool {
+  every other in today.matches {
+    if other.rank < standing.rank
+        and other.phase is :uncalled
+        and other.keep_from is some(from)
+        and other.courts is some(list) {
+      today.board.as_of < from or list.first() != court
+    }
+  }
+}
+
+pub spec fn is_on_no_list(today: Day, court: Text) -> Bool {
+  every other in today.matches {
+    if other.phase is :uncalled and other.courts is some(list) { not list.has(court) }
   }
 }
