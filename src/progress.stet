@@ -33,8 +33,6 @@ pub proof fn a_new_match_gets_its_turn(
 
   phases_agree(today, play, calls, board)
   players_are_ready(today, rank, play, calls, board)
-  prove is_open_and_empty(today, court)
-  prove nothing_is_suspended(today)
   prove is_spare(today, today.matches[rank], court)
   prove could_start(today, today.matches[rank])
 }
@@ -157,12 +155,6 @@ proof fn some_court_is_allowed(play: Order, rank: Size) {
   require is_playable(play), rank < play.matches.size
 
   claim any court in play.courts { may_use(play.matches[rank], court) }
-
-  if play.matches[rank].courts is some(list) {
-    prove any known in play.courts { known == list[0] }
-  } else {
-    prove may_use(play.matches[rank], play.courts[0])
-  }
 }
 
 proof fn places_are_filled(play: Order, calls: [Call], board: Scoreboard, rank: Size, side: Int) {
