@@ -25,16 +25,38 @@ It ends when every match has a result, or at Ctrl-C, SIGTERM or SIGHUP, and then
 | 101 | A panic, or output was lost with no call in doubt, as on a full disk |
 
 ## The order of play
-example/day.json shows every field. List `courts` in order of preference, and `matches` in order of rank. A side is either its `players` or the `winner_of` an earlier match. `day` has to be new each day.
+example/day.json shows every field that a file needs. List `courts` in order of preference, and `matches` in order of rank. A side is either its `players` or the `winner_of` an earlier match. `day` has to be new each day.
 
 Players are told apart by name, so a file is refused if two names differ only in case, spacing, invisible characters, punctuation or accents on Latin letters, as José and Jose do. Marks in other scripts still tell names apart. So do letters that Unicode doesn't split into a plain letter and an accent, such as Ł, ø, đ and æ: Łukasz and Lukasz are two players.
 
-The highest-ranked match that's ready gets the first court that's open and empty. A suspended match goes back to its own court, or if that's still closed, to the first free one that no other suspended match is waiting for.
+The highest-ranked match that's ready gets the first court that's open and empty, of those that it may have.
+
+### Start times and show courts
+A match may have three more fields:
+
+    "not_before": "2027-06-12T15:00:00+01:00",
+    "courts": ["Centre", "Court 2"],
+    "keep_from": "2027-06-12T13:30:00+01:00"
+
+A time needs its date, and Z or an offset. It has come when the scoreboard's `as_of` is at or past it. A match is *uncalled* while it has no call and no result.
+
+- **`not_before`.** The match isn't started until then, and others overtake it.
+- **`courts`.** The match goes only to these, and prefers them in this order. If it can have none, others overtake it. List at least one, each once and spelled exactly as in the file's `courts`. A match with no list tries first the courts that are on no uncalled match's list, and then the rest, each in the file's order.
+- **`keep_from`** needs `courts`. From then on, while the match is uncalled, the first court on its list is kept for it, ready or not. No lower-ranked match is started there, even if it stands idle. Higher-ranked matches still may be, and one that's playing there carries on.
+
+**Rank a final above whatever must keep off its court.** Its feeders have to be ranked above it, so to keep them off, give them lists of their own.
+
+An uncalled match shows `waiting for its start time, 15:00`, in local time, unless it waits for a feeder, a player who's playing or a rest that ends later. If that isn't today, it shows `2027-06-13 15:00`, so check the day. A match with a list shows `waiting for Centre or Court 2` in place of `waiting for a court`. If it's uncalled, and waits only because the free courts that it's allowed are kept, either ends with `, since Centre is kept for F`.
+
+### After rain
+A call back ignores start times and kept courts, but obeys the list. A suspended match goes back to its own court, if that's free and it's allowed there. Otherwise it takes the first free one that it's allowed, in the order above, skipping any that another suspended match left and is still allowed.
+
+New matches wait until it has resumed, even if only its courts are wet. **To get play going, widen its list and start the worker again.** Editing a list never moves a match that's playing.
 
 ## Warnings
 A match's line ends with any of these, in this order. They never change a call.
 - `; place changed from Ann to Bea since the call`, in `run` and `status`, while a side's players aren't those that the match's latest call named, as after a feeder's result is corrected. Bea keeps the place, and the match's result if it has one.
-- `; A has since been given to M2`, in `run` and `status`, while a match is playing or suspended and a call after its latest has given its court to another, as after its result is withdrawn. It names the first such match.
+- `; A has since been given to M2`, in `run` and `status`, while a match is playing or suspended and a call after its latest has given its court to another, as after its result is withdrawn or that court is taken off its list. It names the first such match.
 - `; the court's count of stoppages has fallen, so a shower may be missed`, while a match is playing and its court's count is below what it was at the call. After the next shower that match gets no call back, so once `run` has shown this, it shows it whenever the match counts as playing, until it has a result or another call. A restart forgets that, and `status` only shows it while the count is low.
 
 ## The services
@@ -62,12 +84,14 @@ A match's line ends with any of these, in this order. They never change a call.
 - Someone who has a place in a match but had no call to it, as when it was started by hand, also gets their rest after its result. If a corrected result gives them a place in a match that's being played, they aren't called elsewhere.
 - A call names the listed players or the feeders' winners, or those called before if a feeder's result was withdrawn. A match is only started once its feeders have results and their winners are known.
 - No new match is called while one is suspended.
+- No match is started before its `not_before`, or called or called back to a court that its list leaves out.
+- No match is started on a court that's being kept for a higher-ranked one.
 - The court is open, and no other match is being played on it.
 - A match is started only if it has no call and no result. It's called back only if it has no result, and its court is closed or has a higher count of stoppages than at its latest call.
 
 **Matches are called, and in order** (src/progress.stet, src/schedule.stet, src/repeatable.stet).
 - If a new match could start, or a suspended one could resume, then it or one of higher rank is called. The court is chosen as described above.
-- Matches never wait on each other for good. If the courts are open and empty and everyone has rested, something is called, unless every match has a result.
+- Matches never wait on each other for good. If the courts are open and empty, everyone has rested and the start times have come, something is called, unless every match has a result. That holds whatever courts are listed or kept.
 - The order in which a scoreboard lists its results and courts never changes the call, and nor does a result for a match that isn't in the file. That a malformed one is passed over is only tested.
 
 **The worker acts on those rules** (src/worker.stet, src/watch.stet, src/ledger.stet, src/main.stet).
@@ -76,12 +100,12 @@ A match's line ends with any of these, in this order. They never change a call.
 - No call is sent from a scoreboard whose `as_of` is on record as first given over 60 seconds before, or is no later than one that was found to have stopped (src/pulse.stet). That the record is kept from one round to the next is only tested.
 - A call that was sent stays on the unconfirmed list until it's known which call has its number. When the worker stops, a line is printed for each call on that list, and `run` fails just if there are any.
 - The day is declared over only if every match has a result.
-- The worker only runs a file that has a court, unique match ids, sides of the right size, and each feeder listed earlier and of the same kind (src/order.stet). The other proofs say nothing of a file whose feeder isn't listed earlier.
+- The worker only runs a file that has a court, unique match ids, sides of the right size, each feeder listed earlier and of the same kind, no list that's empty or has an unknown court, and no `keep_from` without a list (src/order.stet). The other proofs say nothing of a file whose feeder isn't listed earlier.
 
 ## Where the proofs stop
 - They take the services' word. They assume that a scoreboard is current when it's sent, and that the announcer keeps its list and the first call for each number. NOTES.md says what happens if they don't, or if a count of stoppages falls. A scoreboard that's stuck is believed for its first minute.
 - They take a player to be an exact name. Someone who is listed as both Łukasz and Lukasz can be called to two courts.
-- They judge a call when it's decided, and not when it's heard. Rain can begin in between, and a stalled announcer can make that long. That match then counts as suspended, and is called back.
+- They judge a call when it's decided, and not when it's heard. Rain can begin in between, and a stalled announcer can make that long. That match then counts as suspended, and is called back. Likewise, a call that's decided just before a `keep_from` can be heard after it.
 - They're about one worker's run, and begin and end at the three requests in src/services.stet.
 - They don't rule out a panic or a wait that never ends. A worker that panics, is killed, or gets a second Ctrl-C before it has stopped lists no unconfirmed calls.
 
@@ -90,7 +114,7 @@ A match's line ends with any of these, in this order. They never change a call.
 - The requests, their JSON and their timeouts, reading each match's result from the reply, and ignoring a scoreboard that's read late.
 - Which warnings a match's line has, against a model referee's over drawn days of corrections.
 - Stopping at a signal, even while the output is paused.
-- The file's other checks, such as two spellings of a name or two places in one match, and that a good file is accepted.
+- The file's other checks, such as two spellings of a name, two places in one match or a court that's on a list twice, how its times are read, and that a good file is accepted.
 - The exit codes, and the wording of all that's printed, including the unconfirmed calls and why a match waits.
 
-Whole days of calls are also compared with a model referee's, and test/run.py runs the built program through a day of 382 matches.
+Whole days of calls and reasons for waiting are also compared with a model referee's, and test/run.py runs the built program through a day of 382 matches, with and without start times and show courts.
