@@ -99,8 +99,7 @@ pub fn verdict(today: Day, standing: Standing) -> Verdict {
     return :held(:suspended_first(other.id))
   }
 
-  free = free_courts(today, standing)
-  court = court_for(today, standing, free) else return :held(court_hold(today, standing, free))
+  court = court_for(today, standing) else return :held(court_hold(today, standing))
   state = today.board.courts.get(court) else panic("a free court is on the scoreboard")
   :ready(Call {
     number: today.calls.size + 1,
@@ -153,16 +152,13 @@ fn shared_player(other: Standing, players: [Name]) -> Name? {
   players.first_where(player => other.players.has(player))
 }
 
-// The free courts that a match is allowed, in its list's order, or if it has none, in the file's.
-fn free_courts(today: Day, standing: Standing) -> List<Text> {
-  allowed: [Text] = if standing.courts is some(list) { list } else { today.courts }
-  allowed.filter(court => is_free(today, court))
+fn allowed_courts(today: Day, standing: Standing) -> [Text] {
+  if standing.courts is some(list) { list } else { today.courts }
 }
 
 // A suspended match has first claim on its own court, if its list allows that. A match with no list
 // leaves the courts that others have listed until last.
-fn court_for(today: Day, standing: Standing, free: [Text]) -> Text? {
-  proved require free == free_courts(today, standing)
+fn court_for(today: Day, standing: Standing) -> Text? {
   claim if result is some(court) { is_best_court(today, standing, court) }
   claim (result is not none) == (can_go_back(today, standing) or has_a_court(today, standing))
 
@@ -172,16 +168,19 @@ fn court_for(today: Day, standing: Standing, free: [Text]) -> Text? {
     return latest.court
   }
 
-  first = try free.first_where(court => can_take(today, standing, court))
+  first = try allowed_courts(today, standing).first_where(court => can_take(today, standing, court))
   if standing.courts is not none { return first }
-  free.first_where(court => not is_listed(today, court) and can_take(today, standing, court))
-    else first
+  today.courts.first_where(
+    court => can_take(today, standing, court) and not is_listed(today, court)
+  ) else first
 }
 
 fn can_take(today: Day, standing: Standing, court: Text) -> Bool {
-  claim is_spare(today, standing, court) == (result and is_open_and_empty(today, court))
+  claim result == is_spare(today, standing, court)
 
-  not is_awaited(today, court) and kept_for(today, standing, court) is none
+  is_free(today, court)
+    and not is_awaited(today, court)
+    and kept_for(today, standing, court) is none
 }
 
 // The highest-ranked match for which this one has to keep off the court. A call back needn't.
@@ -197,8 +196,11 @@ fn keeps(today: Day, standing: Standing, court: Text) -> Bool {
 }
 
 // If a new match can't have a free court that it's allowed, then each of those is kept.
-fn court_hold(today: Day, standing: Standing, free: [Text]) -> Hold {
-  court = free.first() else return :no_court
+fn court_hold(today: Day, standing: Standing) -> Hold {
+  // On most days no court is kept, and a second search of the courts would only slow each round.
+  if today.matches.all(other => other.keep_from is none) { return :no_court }
+  court = allowed_courts(today, standing).first_where(allowed => is_free(today, allowed))
+    else return :no_court
   if kept_for(today, standing, court) is some(id) { :kept(court, id) } else { :no_court }
 }
 
