@@ -1,7 +1,7 @@
 # Notes
 
 ## Open questions
-None.
+- Should a suspended doubles wait for a player's higher-ranked singles? It's taken that only a start waits, and a call back doesn't. An uncalled singles can't go on until the doubles has resumed (rule 3), and a suspended one can't have the court that the doubles left, so the two could wait on each other for good (rule 13). It only comes up if a result is corrected or withdrawn, or the file is edited, after the doubles was started.
 
 ## Rules that must always hold
 1. Nobody is called while they're on another court.
@@ -17,14 +17,16 @@ None.
 11. No match is started before its `not_before`, or called or called back to a court that its list leaves out.
 12. No match is started on a court that's being kept for a higher-ranked one.
 13. Matches never wait on each other for good.
+14. No doubles is started while one of its players has a place in a higher-ranked singles with no result.
+15. Rule 14 changes no call and no line for a file that lists nobody for both singles and doubles.
 
 ## Other rules
-- A match overtakes a higher-ranked one that isn't ready, whose start time hasn't come, or that can have none of its courts. That holds even if the two share a player, whose higher-ranked match then waits longer, perhaps past its start time.
+- A match overtakes a higher-ranked one that isn't ready, whose start time hasn't come, or that can have none of its courts. That holds even if the two share a player, whose higher-ranked match then waits longer, perhaps past its start time, unless a doubles would be overtaking a singles (rule 14).
 - A suspended match changes courts if it can't have its own and another that it's allowed is free, so that one wet court doesn't hold up every new match.
 - A list of three or more courts is shown as `waiting for A or B or C`.
 - A `not_before`, `courts` or `keep_from` that's null counts as left out. A `keep_from` may be later than its match's `not_before`.
 - Rest goes by the kind of the last match, and not of the next: one period after singles, and one after doubles.
-- Every match has to go on court by the worker's call. One that's started by hand is unknown to the worker until it has a result, which then earns its players their rest. Until then they can be called elsewhere, and another match to their court.
+- Every match has to go on court by the worker's call. One that's started by hand is unknown to the worker until it has a result, which then earns its players their rest. Until then they can be called elsewhere, as far as rule 14 allows, and another match to their court.
 - If the announcer loses its list, a worker that's then started again calls every unfinished match a second time, with no warning.
 - A call never expires. One that the announcer sits on is announced however late, even to a court that has since closed.
 - Rest doesn't carry over from another day's order of play.
@@ -33,7 +35,7 @@ None.
 - With two workers, one may hear of the other's call before it sees the shower that came first. That looks like a fallen count too, so it shows the warning, and keeps it.
 - A suspension earns no rest. A suspended match still waits for a player who is in another match, or resting after one.
 - Calls go out one at a time, so one that the announcer keeps refusing holds up those behind it.
-- If a feeder's result is corrected after the next match was called, there's no new call. Both the old winner and the new one count as being in that match, and a call back names the new one. The new one keeps the place and its result, since a correction is nearly always a keying slip.
+- If a feeder's result is corrected after the next match was called, there's no new call. Both the old winner and the new one count as being in that match, and a call back names the new one. The new one keeps the place and its result, since a correction is nearly always a keying slip. So only the new one is said to have it to play first.
 - A place has changed only if it has other players than were called, and not if a pair is listed the other way round.
 - A match whose result is withdrawn is unfinished again. So it holds its court and its players, and if that court has closed since it was called, they're called back.
 - If a feeder's result is withdrawn after the next match was called, the place stays with those who were called, so that match can still resume.
