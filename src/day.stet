@@ -1,7 +1,7 @@
 // Where each match stands. This is worked out afresh from the order of play, the calls that were
 // announced and the scoreboard, so the worker has nothing of its own to save or to lose.
 import json { Json }
-import ./order { Fixture, Name, Order, Side }
+import ./order { Fixture, Kind, Name, Order, Side }
 import ./places { is_in, place }
 
 pub type Purpose = start | resume
@@ -40,6 +40,7 @@ pub type Phase = uncalled | playing(Call) | suspended(Call) | finished(Outcome)
 pub data Standing {
   id: Name,
   rank: Size,
+  kind: Kind,
   sides: [Side; 2],
   players: List<Name>,
   phase: Phase,
@@ -68,6 +69,7 @@ pub fn Day.new(play: Order, calls: [Call], board: Scoreboard) -> Day {
     matches.push(Standing {
       id: fixture.id,
       rank,
+      kind: fixture.kind,
       sides: [first, second],
       players: known_players(first) + known_players(second) + called_players(fixture.id, calls),
       phase: phase_of(fixture.id, calls, board),

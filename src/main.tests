@@ -87,7 +87,7 @@ test "status shows every court and match, and calls nobody" {
         SF1: won by Bea
         SF2: ready to be called
         F: waiting for the winner of SF2
-        D: waiting for Bea, who rests until 10:00
+        D: waiting for Bea, who has F to play first
 
         """,
     }

@@ -42,6 +42,20 @@ fn Referee.is_available(self, player: Name) -> Bool {
     and not courts.any(court => @match_on(court) is some(fixture) and @people(fixture).has(player))
 }
 
+// The singles that a doubles has to let go first, from the top of the list down.
+fn Referee.singles_ahead(self, fixture: Fixture) -> List<Fixture> {
+  var ahead = List<Fixture>()
+  for other in @play.matches {
+    if fixture.kind != :doubles or other.id == fixture.id { break }
+    is_shared = @people(other).any(player => @people(fixture).has(player))
+    if is_shared and other.kind == :singles and @state(other.id) is not :won_by(_) {
+      ahead.push(other)
+    }
+  }
+
+  ahead
+}
+
 fn Referee.has_come(self, time: Moment) -> Bool { samples.at_minute(@minute) >= time }
 
 // The courts that a match may have, best first.
@@ -73,6 +87,7 @@ fn Referee.choose(self) -> (Fixture, Text)? {
     is_ready = not (fixture.not_before is some(start) and not @has_come(start))
       and fixture.sides.all(side => not @team(side).is_empty())
       and @people(fixture).all(player => @is_available(player))
+      and @singles_ahead(fixture).is_empty()
     if is_ready and @wishes(fixture).first_where(court => unkept.has(court)) is some(court) {
       return (fixture, court)
     }
@@ -101,8 +116,13 @@ fn Referee.reason(self, fixture: Fixture) -> Reason {
     return :mentions("who is playing")
   }
 
-  rested_at = people.filter_map(player => @rested_at.get(player)).max() else 0
   is_new = @state(fixture.id) == :to_play
+  if is_new and @singles_ahead(fixture).first() is some(singles) {
+    shared = people.filter(player => @people(singles).has(player))
+    return :exactly("{shared[0]}, who has {singles.id} to play first")
+  }
+
+  rested_at = people.filter_map(player => @rested_at.get(player)).max() else 0
   if is_new
       and fixture.not_before is some(start)
       and not @has_come(start)

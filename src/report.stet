@@ -84,6 +84,7 @@ fn hold_text(hold: Hold, standing: Standing, as_of: Moment, local: Zone) -> Text
   match hold {
     :feeder(id) => "the winner of {id}"
     :on_court(player, id) => "{player}, who is playing {id}"
+    :singles_first(player, id) => "{player}, who has {id} to play first"
     :resting(player, until) => "{player}, who rests until {clock_text(until, local)}"
     :start_time(start) => "its start time, {start_text(start, as_of, local)}"
     :suspended_first(id) => "{id}, which is suspended, to resume first"

@@ -5,6 +5,7 @@ import ./order { Name }
 pub type Hold =
   | feeder(Name)
   | on_court(player: Name, match_id: Name)
+  | singles_first(player: Name, match_id: Name)
   | resting(player: Name, until: Moment)
   | start_time(Moment)
   | suspended_first(Name)
@@ -88,6 +89,9 @@ pub fn verdict(today: Day, standing: Standing) -> Verdict {
 
   if on_court(today, first + second) is some(hold) { return :held(hold) }
   is_new = standing.phase is :uncalled
+
+  // A call back can't wait for a singles, since the singles may be waiting for it to resume.
+  if is_new and singles_first(today, standing, first + second) is some(hold) { return :held(hold) }
   rest = longest_rest(today, first + second)
   if is_new and standing.not_before is some(start) and today.board.as_of < start {
     rests_longer = rest is some(:resting(_, until)) and until > start
@@ -121,6 +125,26 @@ fn on_court(today: Day, players: [Name]) -> Hold? {
   }
 
   none
+}
+
+// The highest-ranked singles that one of a doubles' players has to play before it.
+fn singles_first(today: Day, standing: Standing, players: [Name]) -> Hold? {
+  if standing.kind is :singles { return none }
+  for other in today.matches {
+    if other.rank < standing.rank
+        and other.kind is :singles
+        and other.phase is not :finished(_)
+        and players.first_where(player => has_place(other, player)) is some(player) {
+      return :singles_first(player, other.id)
+    }
+  }
+
+  none
+}
+
+// Unlike `standing.players`, this leaves out someone who has lost the place by a correction.
+fn has_place(standing: Standing, player: Name) -> Bool {
+  standing.sides.any(side => side is :players(players) and players.has(player))
 }
 
 // Every finished match counts, since a long rest after singles can outlast a later one.

@@ -273,3 +273,92 @@ test "a call back may take a kept court" {
   rain_on(edit venue.board, "B")
   expect venue.call_all() == "resume M1 on A"
 }
+
+// ## Singles before doubles
+
+test "a doubles is overtaken until a higher-ranked singles has a result, though courts are idle" {
+  late = Fixture { ..singles("S", "Ann", "Bea"), not_before: at_minute(600) }
+  (first, second) = each(("Ann/Eve", "Fay/Gil"), ("Eve/Fay", "Gil/Ann"))
+  var venue = Venue(["A", "B"], [late, doubles("D", first, second), singles("M", "Eve", "Hal")])
+  expect venue.call_all() == "start M on A"
+  expect venue.verdict_at(1) == :held(:on_court("Eve", "M"))
+
+  finish(edit venue.board, "M", 1)
+  venue.board.as_of = at_minute(60)
+  expect venue.verdict_at(1) == :held(:singles_first("Ann", "S"))
+  finish(edit venue.board, "S", each(1, 2), is_walkover: true)
+  expect venue.call_all() == "start D on A"
+}
+
+test "a place in a singles goes with its feeder's result, even before there's an opponent" {
+  final = each(singles("F", ">M1", ">M2"), singles("F", ">M2", ">M1"))
+  var venue = Venue(["A"], three_singles()[..2] + [final, doubles("D", "Ann/Eve", "Fay/Gil")])
+  finish(edit venue.board, "M1", 1, is_walkover: true)
+  expect venue.verdict_at(3) == :held(:singles_first("Ann", "F"))
+
+  finish(edit venue.board, "M1", 2, is_walkover: true)
+  expect venue.verdict_at(3) is :ready(_)
+}
+
+test "only a feeder or a player on court is a better reason than a singles to play first" {
+  pair = Fixture { ..doubles("D", "Ann/Cat", ">Q"), not_before: at_minute(90) }
+  var venue = Venue(["A", "B"], three_singles()[..2] + [doubles("Q", "Eve/Fay", "Gil/Hal"), pair])
+  _ = venue.call_all()
+  expect venue.verdict_at(3) == :held(:feeder("Q"))
+
+  finish(edit venue.board, "Q", 1)
+  rain_on(edit venue.board, "A")
+  expect venue.verdict_at(3) == :held(:on_court("Cat", "M2"))
+
+  // Cat is resting, the start time hasn't come, M1 is suspended, and there's no court.
+  rain_on(edit venue.board, "B")
+  venue.board.as_of = at_minute(each(0, 60))
+  finish(edit venue.board, "M2", 1)
+  expect venue.verdict_at(3) == :held(:singles_first("Ann", "M1"))
+}
+
+test "someone who was called to a singles, but has lost the place, doesn't have it to play" {
+  matches = [singles("F", ">M1", "Cat"), doubles("D1", "Ann/Eve", "Fay/Gil")]
+  var venue = Venue(["A"], three_singles()[..1] + matches + [doubles("D2", "Bea/Eve", "Fay/Gil")])
+  finish(edit venue.board, "M1", 1, is_walkover: true)
+  expect venue.call_all() == "start F on A"
+
+  finish(edit venue.board, "M1", 2, is_walkover: true)
+  rain_on(edit venue.board, "A")
+  expect venue.verdict_at(2) == :held(:suspended_first("F"))
+  expect venue.verdict_at(3) == :held(:singles_first("Bea", "F"))
+}
+
+// Otherwise F would wait for D to resume, and D for F's result.
+test "a doubles is called back, though a correction has given its player a higher-ranked singles" {
+  matches = [singles("F", ">M1", ">M2"), doubles("D", "Bea/Eve", "Fay/Gil")]
+  var venue = Venue(["A", "B"], three_singles()[..2] + matches)
+  finish(edit venue.board, "M1", 1, is_walkover: true)
+  expect venue.call_all() == "start M2 on A, start D on B"
+
+  finish(edit venue.board, "M1", 2, is_walkover: true)
+  finish(edit venue.board, "M2", 1, is_walkover: true)
+  rain_on(edit venue.board, "B")
+  expect venue.call_all() == "resume D on A"
+  finish(edit venue.board, "D", 1)
+  venue.board.as_of = at_minute(30)
+  expect venue.call_all() == "start F on A"
+}
+
+// Otherwise S would wait for the court that D left, and D for S's result.
+test "a doubles is called back ahead of its player's suspended singles only if that has no court" {
+  var venue = Venue(["A", "B"], [singles("S", "Ann", "Bea"), doubles("D", "Ann/Eve", "Fay/Gil")])
+  venue.play.matches[1].courts = ["A"]
+  expect venue.call_all() == "start S on B"
+  finish(edit venue.board, "S", 1, is_walkover: true)
+  expect venue.call_all() == "start D on A"
+
+  venue.board.results.clear()
+  for court in ["A", "B"] { rain_on(edit venue.board, court) }
+  reopen(edit venue.board, "A")
+  var half_wet = copy venue
+  expect half_wet.call_all() == "resume D on A"
+
+  reopen(edit venue.board, "B")
+  expect venue.call_all() == "resume S on B"
+}
