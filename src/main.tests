@@ -11,7 +11,7 @@ import server/scenarios {
 import ./day
 import ./fakes { Club }
 import ./order { Fixture }
-import ./samples { first_call, only_on, order_of, singles }
+import ./samples { doubles, first_call, only_on, order_of, singles }
 
 const example: [u8] = embed "../example/day.json"
 
@@ -633,6 +633,146 @@ test "a start time on the wrong day is shown, and keeps its court idle until the
     Peers.finish("M2", 1, Clock.now(), is_walkover: true)
     wait(10s)
     expect Peers.heard() == "start M1 on A, start M3 on A"
+  })
+}
+
+// ## Singles before doubles
+
+fn semi_finalists_in_doubles() -> List<Fixture> {
+  [
+    singles("SF1", "Ann", "Bea"),
+    singles("SF2", "Cat", "Dee"),
+    singles("F", ">SF1", ">SF2"),
+    doubles("D1", "Eve/Ann", "Fay/Gil"),
+    doubles("D2", "Bea/Hal", "Ivy/Joy"),
+  ]
+}
+
+fn starting_at(clock: Str, fixture: Fixture) -> Fixture {
+  Fixture { ..fixture, not_before: utc(clock) }
+}
+
+fn check_sunday(matches: [Fixture]) -> CommandResult {
+  use_order(Order { ..order_of(["Centre", "Court 2"], matches), day: "sun" })
+  run_command("check day.json")
+}
+
+test "check takes a player's singles and doubles in either order, but not in two spellings" {
+  (single, double) = (singles("S", "Ann", "Bea"), doubles("D", "Ann/Eve", "Fay/Gil"))
+  timed = [
+    starting_at("15:00:00", single),
+    starting_at("11:00:00", double),
+    singles("M", "Hal", "Ivy"),
+  ]
+  at_the_club(() => {
+    expect check_sunday(semi_finalists_in_doubles())
+      == CommandResult { stdout: "sun: 5 matches on 2 courts\n" }
+    expect check_sunday([double, single])
+      == CommandResult { stdout: "sun: 2 matches on 2 courts\n" }
+    expect check_sunday(timed) == CommandResult { stdout: "sun: 3 matches on 2 courts\n" }
+    expect check_sunday([single, doubles("D", "ANN/Eve", "Fay/Gil")])
+      == failed_with(2, `"Ann" and "ANN" look like the same player`)
+  })
+}
+
+test "a finalist's doubles waits for the final, while the loser's goes on" {
+  at_the_club(() => {
+    use_order(order_of(["A", "B"], semi_finalists_in_doubles()))
+    runner = start_command("run day.json")
+    poll_at("10:00:00")
+    var heard = "start SF1 on A, start SF2 on B"
+    expect Peers.heard() == heard
+    expect_lines(runner.stdout(), ["D1: waiting for Ann, who is playing SF1"])
+
+    Peers.finish("SF1", 1, utc("11:00:00"))
+    poll_at("11:00:00")
+    expect_lines(runner.stdout(), [
+      "D1: waiting for Ann, who has F to play first",
+      "D2: waiting for Bea, who rests until 12:00",
+    ])
+
+    poll_at("12:00:00")
+    heard += ", start D2 on A"
+    expect Peers.heard() == heard
+    for (id, clock) in [("SF2", "12:30:00"), ("D2", "13:00:00")] {
+      Peers.finish(id, 1, utc(clock))
+      poll_at(clock)
+      expect Peers.heard() == heard
+    }
+
+    poll_at("13:30:00")
+    heard += ", start F on A"
+    expect Peers.heard() == heard
+    Peers.finish("F", 1, utc("15:00:00"))
+    poll_at("15:00:00")
+    expect_lines(runner.stdout(), ["D1: waiting for Ann, who rests until 16:00"])
+
+    poll_at("16:00:00")
+    expect Peers.heard() == "{heard}, start D1 on A"
+  })
+}
+
+test "a doubles names the highest-ranked singles that it waits for, until each is a walkover" {
+  matches = [
+    starting_at("14:00:00", singles("S1", "Ann", "Bea")),
+    starting_at("13:00:00", singles("S2", "Cat", "Dee")),
+    starting_at("11:00:00", doubles("D", "Dee/Cat", "Ann/Eve")),
+  ]
+  at_the_club(() => {
+    use_order(order_of(["A", "B"], matches))
+    runner = start_command("run day.json")
+    poll_at("10:00:00")
+    expect_lines(runner.stdout(), ["D: waiting for Ann, who has S1 to play first"])
+
+    Peers.finish("S1", 1, utc("10:10:00"), is_walkover: true)
+    poll_at("10:10:00")
+    expect_lines(runner.stdout(), ["D: waiting for Dee, who has S2 to play first"])
+
+    Peers.finish("S2", 1, utc("10:20:00"), is_walkover: true)
+    poll_at("10:20:00")
+    expect_lines(runner.stdout(), ["D: waiting for its start time, 11:00"])
+    expect Peers.heard() == ""
+
+    poll_at("11:00:00")
+    expect Peers.heard() == "start D on A"
+  })
+}
+
+test "only a doubles waits, and only for a singles that's ranked above it" {
+  matches = [
+    doubles("D1", "Ann/Eve", "Fay/Gil"),
+    singles("S1", "Ann", "Bea"),
+    starting_at("14:00:00", singles("S2", "Cat", "Dee")),
+    singles("S3", "Cat", "Hal"),
+    starting_at("14:00:00", doubles("D2", "Ivy/Joy", "Kim/Lou")),
+    doubles("D3", "Ivy/May", "Nia/Oda"),
+  ]
+  at_the_club(() => {
+    use_order(order_of(["A", "B", "C"], matches))
+    _ = start_command("run day.json")
+    poll_at("10:00:00")
+    expect Peers.heard() == "start D1 on A, start S3 on B, start D3 on C"
+  })
+}
+
+test "a court stays kept for a doubles that waits for a singles" {
+  matches = [
+    starting_at("11:00:00", singles("S", "Ann", "Bea")),
+    Fixture { ..only_on(["A"], doubles("D", "Ann/Eve", "Fay/Gil")), keep_from: utc("10:00:00") },
+    only_on(["A"], singles("M", "Hal", "Ivy")),
+  ]
+  at_the_club(() => {
+    use_order(order_of(["A", "B"], matches))
+    runner = start_command("run day.json")
+    poll_at("10:00:00")
+    expect Peers.heard() == ""
+    expect_lines(runner.stdout(), [
+      "D: waiting for Ann, who has S to play first",
+      "M: waiting for A, since A is kept for D",
+    ])
+
+    poll_at("11:00:00")
+    expect Peers.heard() == "start S on B"
   })
 }
 
