@@ -67,6 +67,31 @@ class CheckingClub(services.Club):
         return result and now >= datetime.datetime.fromisoformat(result["ended_at"]) + rest
 
 
+class SinglesFirstClub(CheckingClub):
+    """Also notes any doubles that's started while a player has a higher-ranked singles to play."""
+
+    def __init__(self, order):
+        super().__init__(order["courts"])
+        self.matches = {match["id"]: match for match in order["matches"]}
+
+    def announce(self, call):
+        if call["purpose"] == "start" and self.matches[call["match_id"]]["kind"] == "doubles":
+            players = set(sum(call["sides"], []))
+            for other in self.matches.values():
+                if other["id"] == call["match_id"]:
+                    break
+                if other["kind"] == "singles" and other["id"] not in self.results:
+                    if any(players.intersection(self.holders(side)) for side in other["sides"]):
+                        self.wronged.append((other["id"], call))
+        return super().announce(call)
+
+    def holders(self, side):
+        if "players" in side:
+            return side["players"]
+        result = self.results.get(side["winner_of"])
+        return self.holders(self.matches[side["winner_of"]]["sides"][result["winner"] - 1]) if result else []
+
+
 def tournament(example, size):
     players = [f"Player {n}" for n in range(size)]
     singles = knockout("singles", [[player] for player in players])
@@ -88,16 +113,15 @@ def play_out(club, order, port_offset):
 
 def test_a_whole_tournament_in_one_day(example, size=256):
     order = tournament(example, size)
-    play_out(CheckingClub(order["courts"]), order, 0)
+    assert " to play first\n" in play_out(SinglesFirstClub(order), order, 0)
 
 
-class ShowCourtClub(CheckingClub):
+class ShowCourtClub(SinglesFirstClub):
     """Also notes any call that's early, off its match's list, or to a kept court."""
 
     def __init__(self, order):
-        super().__init__(order["courts"])
+        super().__init__(order)
         self.uncalled = list(order["matches"])
-        self.matches = {match["id"]: match for match in order["matches"]}
 
     def announce(self, call):
         match, now = self.matches[call["match_id"]], services.timestamp(self.minute)
