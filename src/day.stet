@@ -114,6 +114,7 @@ spec fn describes(
 
 spec fn has_terms_of(standing: Standing, rank: Int, fixture: Fixture) -> Bool {
   standing.rank == rank
+    and standing.kind == fixture.kind
     and standing.not_before == fixture.not_before
     and standing.courts == fixture.courts
     and standing.keep_from == fixture.keep_from

@@ -2,7 +2,7 @@
 // were announced and the scoreboard, so they also cover how a Day is worked out from those.
 import ./day { Call, Court, Day, Scoreboard }
 import ./order { Fixture, Name, Order, is_playable }
-import ./places { is_in, place }
+import ./places { is_in, is_placed, place }
 import ./schedule { next_call }
 
 // Someone who has been called isn't called to another match until the first has a result, and they
@@ -128,6 +128,26 @@ pub proof fn a_kept_court_isnt_given_away(
       and next.purpose is :start
       and next.match_id == play.matches[lower].id {
     not is_kept_for(play.matches[rank], next.court, calls, board)
+  }
+}
+
+// A singles that's still to be decided never loses a player to the start of a lower-ranked doubles.
+pub proof fn a_singles_keeps_its_players(
+  play: Order,
+  calls: [Call],
+  board: Scoreboard,
+  rank: Size,
+  lower: Size,
+  player: Name,
+) {
+  require is_playable(play), rank < lower < play.matches.size
+  require play.matches[rank].kind is :singles, play.matches[lower].kind is :doubles
+  require is_placed(player, rank, play, calls, board), not board.results.has(play.matches[rank].id)
+
+  claim if next_call(Day(play, calls, board)) is some(next)
+      and next.purpose is :start
+      and next.match_id == play.matches[lower].id {
+    not (next.sides[0] + next.sides[1]).has(player)
   }
 }
 

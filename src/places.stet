@@ -29,11 +29,20 @@ pub spec fn place(
   }
 }
 
-// Whether the player has a place in the match at `rank`, or was ever called to it.
-pub spec fn is_in(player: Name, rank: Int, play: Order, calls: [Call], board: Scoreboard) -> Bool {
+pub spec fn is_placed(
+  player: Name,
+  rank: Int,
+  play: Order,
+  calls: [Call],
+  board: Scoreboard,
+) -> Bool {
   (place(play, calls, board, rank, 0) is some(first) and first.has(player))
     or (place(play, calls, board, rank, 1) is some(second) and second.has(player))
-    or any call in calls {
-      call.match_id == play.matches.get(rank)?.id and (call.sides[0] + call.sides[1]).has(player)
-    }
+}
+
+// Whether the player has a place in the match at `rank`, or was ever called to it.
+pub spec fn is_in(player: Name, rank: Int, play: Order, calls: [Call], board: Scoreboard) -> Bool {
+  is_placed(player, rank, play, calls, board) or any call in calls {
+    call.match_id == play.matches.get(rank)?.id and (call.sides[0] + call.sides[1]).has(player)
+  }
 }

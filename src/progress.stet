@@ -3,11 +3,11 @@
 // `mirrors` is what Day.new claims of the day that it works out from those.
 import ./day { Call, Day, Scoreboard, mirrors }
 import ./harms { is_interrupted, is_kept_for, latest, rest }
-import ./order { Fixture, Name, Order, is_playable }
-import ./places { is_in, place }
+import ./order { Fixture, Kind, Name, Order, is_playable }
+import ./places { is_in, is_placed, place }
 import ./schedule {
   could_resume, could_start, everyone_has_rested, is_open_and_empty, is_spare, next_call,
-  nobody_is_on_court, nothing_is_suspended,
+  no_singles_comes_first, nobody_is_on_court, nothing_is_suspended, verdict,
 }
 
 pub proof fn a_new_match_gets_its_turn(
@@ -23,6 +23,7 @@ pub proof fn a_new_match_gets_its_turn(
   require not board.results.has(play.matches[rank].id), latest(play.matches[rank].id, calls) is none
   require every fixture in play.matches { not is_suspended(fixture.id, calls, board) }
   require is_past_its_start(play.matches[rank], board)
+  require not waits_for_singles(rank, play, calls, board)
   require play.courts.has(court),
     may_use(play.matches[rank], court),
     is_free(court, play, calls, board)
@@ -33,12 +34,13 @@ pub proof fn a_new_match_gets_its_turn(
 
   phases_agree(today, play, calls, board)
   players_are_ready(today, rank, play, calls, board)
+  singles_agree(today, rank, play, calls, board)
   prove is_spare(today, today.matches[rank], court)
   prove could_start(today, today.matches[rank])
 }
 
 // If its list allows, it can have its own court, or one that no suspended match may go back to.
-// Start times and kept courts make no difference.
+// Start times, kept courts and its players' singles make no difference.
 pub proof fn a_suspended_match_gets_its_turn(
   today: Day,
   play: Order,
@@ -110,8 +112,8 @@ pub proof fn the_day_is_never_stuck(today: Day, play: Order, calls: [Call], boar
       a_suspended_match_gets_its_turn(today, play, calls, board, rank, court)
     }
   } else if play.matches.find_where(fixture => not board.results.has(fixture.id)) is some(rank) {
-    // This is the first match with no result, so both of its feeders have winners, and no court is
-    // kept from it.
+    // This is the first match with no result, so both of its feeders have winners, no court is
+    // kept from it, and no singles comes before it.
     places_are_filled(play, calls, board, rank, 0)
     places_are_filled(play, calls, board, rank, 1)  // The prover can find this half by itself.
     some_court_is_allowed(play, rank)
@@ -119,6 +121,39 @@ pub proof fn the_day_is_never_stuck(today: Day, play: Order, calls: [Call], boar
       a_new_match_gets_its_turn(today, play, calls, board, rank, court)
     }
   }
+}
+
+// If nobody is listed for both singles and doubles, no match waits for a singles, or says so. The
+// calls are taken to fit the file, since one from before an edit can give anyone a place.
+pub proof fn separate_draws_dont_wait_for_each_other(
+  today: Day,
+  play: Order,
+  calls: [Call],
+  board: Scoreboard,
+  rank: Size,
+) {
+  require mirrors(today, play, calls, board), is_playable(play), rank < play.matches.size
+  require every player: Name {
+    not (is_entered(player, :singles, play) and is_entered(player, :doubles, play))
+  }
+
+  require name_only_entrants(calls, play)
+
+  claim not waits_for_singles(rank, play, calls, board)
+  claim verdict(today, today.matches[rank]) is not :held(:singles_first(_, _))
+
+  prove every at in 0..play.matches.size {
+    every player: Name {
+      if is_placed(player, at, play, calls, board) {
+        is_entered(player, play.matches[at].kind, play)
+      }
+    }
+  } by {
+    places_go_to_entrants(play, calls, board, at, 0)
+    places_go_to_entrants(play, calls, board, at, 1)
+  }
+
+  singles_agree(today, rank, play, calls, board)
 }
 
 // ## Steps towards those
@@ -149,6 +184,40 @@ proof fn phases_agree(today: Day, play: Order, calls: [Call], board: Scoreboard)
   }
 
   claim every at, fixture in play.matches { today.matches[at].rest == rest(play, fixture) }
+}
+
+proof fn singles_agree(today: Day, rank: Size, play: Order, calls: [Call], board: Scoreboard) {
+  require mirrors(today, play, calls, board)
+  require rank < play.matches.size, not waits_for_singles(rank, play, calls, board)
+
+  claim if today.matches[rank].sides[0] is :players(first)
+      and today.matches[rank].sides[1] is :players(second) {
+    no_singles_comes_first(today, today.matches[rank], first + second)
+  }
+
+  phases_agree(today, play, calls, board)
+}
+
+proof fn places_go_to_entrants(
+  play: Order,
+  calls: [Call],
+  board: Scoreboard,
+  rank: Size,
+  side: Int,
+) {
+  require is_playable(play), rank < play.matches.size, 0 <= side <= 1
+  require name_only_entrants(calls, play)
+  decreases rank
+
+  claim if place(play, calls, board, rank, side) is some(players) {
+    every player in players { is_entered(player, play.matches[rank].kind, play) }
+  }
+
+  if play.matches[rank].sides[side] is :winner_of(feeder)
+      and board.results.get(feeder) is some(outcome)
+      and play.matches[..rank].find_where(earlier => earlier.id == feeder) is some(at) {
+    places_go_to_entrants(play, calls, board, at, outcome.winner - 1)
+  }
 }
 
 proof fn some_court_is_allowed(play: Order, rank: Size) {
@@ -186,6 +255,34 @@ spec fn is_available(player: Name, play: Order, calls: [Call], board: Scoreboard
         outcome.is_walkover or board.as_of >= outcome.ended_at + rest(play, fixture)
       } else {
         not is_playing(fixture.id, calls, board)
+      }
+    }
+  }
+}
+
+spec fn waits_for_singles(rank: Int, play: Order, calls: [Call], board: Scoreboard) -> Bool {
+  play.matches.get(rank)?.kind == :doubles and any at, fixture in play.matches {
+    at < rank
+      and fixture.kind is :singles
+      and not board.results.has(fixture.id)
+      and any player: Name {
+        is_placed(player, at, play, calls, board) and is_placed(player, rank, play, calls, board)
+      }
+  }
+}
+
+spec fn is_entered(player: Name, kind: Kind, play: Order) -> Bool {
+  any fixture in play.matches {
+    fixture.kind == kind
+      and any side in fixture.sides { side is :players(players) and players.has(player) }
+  }
+}
+
+spec fn name_only_entrants(calls: [Call], play: Order) -> Bool {
+  every call in calls {
+    every fixture in play.matches {
+      if call.match_id == fixture.id {
+        every player in call.sides[0] + call.sides[1] { is_entered(player, fixture.kind, play) }
       }
     }
   }

@@ -100,6 +100,7 @@ spec fn agree(one: Day, other: Day) -> Bool {
         and standing.phase == twin.phase
         and standing.rest == twin.rest
         and standing.rank == twin.rank
+        and standing.kind == twin.kind
         and standing.not_before == twin.not_before
         and standing.courts == twin.courts
         and standing.keep_from == twin.keep_from

@@ -1,5 +1,5 @@
 // Decides which match is called next and to which court, and why the others are waiting.
-import ./day { Call, Day, Standing }
+import ./day { Call, Day, Standing, named }
 import ./order { Name }
 
 pub type Hold =
@@ -75,6 +75,11 @@ pub fn verdict(today: Day, standing: Standing) -> Verdict {
 
   claim if result is :ready(call) { is_best_court(today, standing, call.court) }
   claim (result is :ready(_)) == is_ready(today, standing)
+  claim if result is :held(:singles_first(_, _)) {
+    standing.sides[0] is :players(first)
+      and standing.sides[1] is :players(second)
+      and not no_singles_comes_first(today, standing, first + second)
+  }
 
   if standing.phase is :playing(_) | :finished(_) { return :settled }
   first = match standing.sides[0] {
@@ -129,6 +134,8 @@ fn on_court(today: Day, players: [Name]) -> Hold? {
 
 // The highest-ranked singles that one of a doubles' players has to play before it.
 fn singles_first(today: Day, standing: Standing, players: [Name]) -> Hold? {
+  claim (result is none) == no_singles_comes_first(today, standing, players)
+
   if standing.kind is :singles { return none }
   for other in today.matches {
     if other.rank < standing.rank
@@ -275,6 +282,17 @@ pub spec fn everyone_has_rested(today: Day, players: [Name]) -> Bool {
   }
 }
 
+pub spec fn no_singles_comes_first(today: Day, standing: Standing, players: [Name]) -> Bool {
+  standing.kind is :singles or every other in today.matches {
+    if other.rank < standing.rank and other.kind is :singles and other.phase is not :finished(_) {
+      every player in players {
+        not (named(other.sides[0]) is some(first) and first.has(player))
+          and not (named(other.sides[1]) is some(second) and second.has(player))
+      }
+    }
+  }
+}
+
 pub spec fn is_open_and_empty(today: Day, court: Text) -> Bool {
   (today.board.courts.get(court) is some(state) and state.is_open)
     and every other in today.matches {
@@ -315,6 +333,7 @@ pub spec fn could_start(today: Day, standing: Standing) -> Bool {
     and standing.sides[1] is :players(second)
     and nobody_is_on_court(today, first + second)
     and everyone_has_rested(today, first + second)
+    and no_singles_comes_first(today, standing, first + second)
 }
 
 pub spec fn could_resume(today: Day, standing: Standing) -> Bool {
