@@ -36,6 +36,8 @@ pub proof fn a_new_match_gets_its_turn(
   players_are_ready(today, rank, play, calls, board)
   singles_agree(today, rank, play, calls, board)
   prove is_spare(today, today.matches[rank], court)
+
+  // This is the condition under which next_call promises a call.
   prove could_start(today, today.matches[rank])
 }
 
@@ -150,10 +152,8 @@ pub proof fn separate_draws_dont_wait_for_each_other(
     }
   } by {
     places_go_to_entrants(play, calls, board, at, 0)
-    places_go_to_entrants(play, calls, board, at, 1)
+    places_go_to_entrants(play, calls, board, at, 1)  // The prover can find this half by itself.
   }
-
-  singles_agree(today, rank, play, calls, board)
 }
 
 // ## Steps towards those
