@@ -31,6 +31,13 @@ Players are told apart by name, so a file is refused if two names differ only in
 
 The highest-ranked match that's ready gets the first court that's open and empty, of those that it may have.
 
+### Singles before doubles
+A doubles isn't started while any of its players has a place in a higher-ranked singles that has no result. A player has a place by being listed, or by winning a feeder. It makes no difference why the singles is waiting, or that courts stand idle. A walkover is a result. Other matches overtake the doubles meanwhile, and a court that's kept for it stays kept.
+
+**Rank a doubles above the singles if you want it played first.** A singles never waits for this reason, and a doubles doesn't wait for another doubles or for a lower-ranked singles.
+
+The doubles shows `waiting for Ann, who has F to play first`, unless it waits for a feeder or a player who's playing. That names the highest-ranked such singles, and the first of the doubles' players who's in it.
+
 ### Start times and show courts
 A match may have three more fields:
 
@@ -46,10 +53,10 @@ A time needs its date, and Z or an offset. It has come when the scoreboard's `as
 
 **Rank a final above whatever must keep off its court.** Its feeders have to be ranked above it, so to keep them off, give them lists of their own.
 
-An uncalled match shows `waiting for its start time, 15:00`, in local time, unless it waits for a feeder, a player who's playing or a rest that ends later. If that isn't today, it shows `2027-06-13 15:00`, so check the day. A match with a list shows `waiting for Centre or Court 2` in place of `waiting for a court`. If it's uncalled, and waits only because the free courts that it's allowed are kept, either ends with `, since Centre is kept for F`.
+An uncalled match shows `waiting for its start time, 15:00`, in local time, unless it waits for a feeder, a player who's playing or has a singles to play first, or a rest that ends later. If that isn't today, it shows `2027-06-13 15:00`, so check the day. A match with a list shows `waiting for Centre or Court 2` in place of `waiting for a court`. If it's uncalled, and waits only because the free courts that it's allowed are kept, either ends with `, since Centre is kept for F`.
 
 ### After rain
-A call back ignores start times and kept courts, but obeys the list. A suspended match goes back to its own court, if that's free and it's allowed there. Otherwise it takes the first free one that it's allowed, in the order above, skipping any that another suspended match left and is still allowed.
+A call back ignores start times, kept courts and its players' higher-ranked singles, but obeys the list. A suspended match goes back to its own court, if that's free and it's allowed there. Otherwise it takes the first free one that it's allowed, in the order above, skipping any that another suspended match left and is still allowed.
 
 New matches wait until it has resumed, even if only its courts are wet. **To get play going, widen its list and start the worker again.** Editing a list never moves a match that's playing.
 
@@ -86,12 +93,14 @@ A match's line ends with any of these, in this order. They never change a call.
 - No new match is called while one is suspended.
 - No match is started before its `not_before`, or called or called back to a court that its list leaves out.
 - No match is started on a court that's being kept for a higher-ranked one.
+- No doubles is started while one of its players has a place in a higher-ranked singles with no result.
 - The court is open, and no other match is being played on it.
 - A match is started only if it has no call and no result. It's called back only if it has no result, and its court is closed or has a higher count of stoppages than at its latest call.
 
 **Matches are called, and in order** (src/progress.stet, src/schedule.stet, src/repeatable.stet).
 - If a new match could start, or a suspended one could resume, then it or one of higher rank is called. The court is chosen as described above.
-- Matches never wait on each other for good. If the courts are open and empty, everyone has rested and the start times have come, something is called, unless every match has a result. That holds whatever courts are listed or kept.
+- Matches never wait on each other for good. If the courts are open and empty, everyone has rested and the start times have come, something is called, unless every match has a result. That holds whatever courts are listed or kept, and whoever plays both singles and doubles.
+- If a file lists nobody for both singles and doubles, no match waits for a singles to be played first, or is given that as its reason. This takes each earlier call to name only players whom the file lists for that kind of match, which an edit can make untrue.
 - The order in which a scoreboard lists its results and courts never changes the call, and nor does a result for a match that isn't in the file. That a malformed one is passed over is only tested.
 
 **The worker acts on those rules** (src/worker.stet, src/watch.stet, src/ledger.stet, src/main.stet).
@@ -115,6 +124,6 @@ A match's line ends with any of these, in this order. They never change a call.
 - Which warnings a match's line has, against a model referee's over drawn days of corrections.
 - Stopping at a signal, even while the output is paused.
 - The file's other checks, such as two spellings of a name, two places in one match or a court that's on a list twice, how its times are read, and that a good file is accepted.
-- The exit codes, and the wording of all that's printed, including the unconfirmed calls and why a match waits.
+- The exit codes, and the wording of all that's printed, including the unconfirmed calls and why a match waits, such as which singles and which player a doubles names.
 
 Whole days of calls and reasons for waiting are also compared with a model referee's, and test/run.py runs the built program through a day of 382 matches, with and without start times and show courts.
