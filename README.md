@@ -86,8 +86,8 @@ A match's line ends with any of these, in this order. They never change a call.
 `purpose` is `start` or `resume`. The announcer announces and keeps the first call that it gets for a number, drops any later one, and always replies with the one that it kept. The worker only uses a number once it knows every call before it. That's why a retry, a late request, a restart or a second worker can't call a match twice.
 
 ## What's proved
-**Nobody is wronged by a call** (src/harms.stet, src/places.stet). Each call is judged by the scoreboard and the list of calls that it was decided from.
-- Someone who was called to a match isn't called again until it has a result and they've rested, except to resume a match while that one is suspended. A walkover earns no rest.
+**Every call keeps these rules** (src/harms.stet, src/places.stet). Each call is judged by the scoreboard and the list of calls that it was decided from.
+- Someone who was called to a match isn't called again until it has a result and they've rested. But while that match is suspended, they can be called back to it, or to another suspended match. A walkover earns no rest.
 - Someone who has a place in a match but had no call to it, as when it was started by hand, also gets their rest after its result. If a corrected result gives them a place in a match that's being played, they aren't called elsewhere.
 - A call names the listed players or the feeders' winners, or those called before if a feeder's result was withdrawn. A match is only started once its feeders have results and their winners are known.
 - No new match is called while one is suspended.
@@ -100,29 +100,32 @@ A match's line ends with any of these, in this order. They never change a call.
 **Matches are called, and in order** (src/progress.stet, src/schedule.stet, src/repeatable.stet).
 - If a new match could start, or a suspended one could resume, then it or one of higher rank is called. The court is chosen as described above.
 - Matches never wait on each other for good. If the courts are open and empty, everyone has rested and the start times have come, something is called, unless every match has a result. That holds whatever courts are listed or kept, and whoever plays both singles and doubles.
-- If a file lists nobody for both singles and doubles, no match waits for a singles to be played first, or is given that as its reason. This takes each earlier call to name only players whom the file lists for that kind of match, which an edit can make untrue.
-- The order in which a scoreboard lists its results and courts never changes the call, and nor does a result for a match that isn't in the file. That a malformed one is passed over is only tested.
+- If a file lists nobody for both singles and doubles, no match waits for a singles to be played first, or is given that as its reason. That may not hold once an edit takes someone out of the singles or the doubles after they were called to one.
+- Once a scoreboard has been read, the order of its results and courts never changes the call, and nor does a result for a match that isn't in the file.
 
 **The worker acts on those rules** (src/worker.stet, src/watch.stet, src/ledger.stet, src/main.stet).
-- A call is sent only in a round that has read the list of calls and after that the scoreboard, both without failing. It's the rules' choice for that scoreboard and the calls known by then, so no warning has a part in it. A round sends at most one, and sends it if one is due and neither read failed. It prints nothing first, so paused output can't hold a call up.
-- Only the announcer's replies go into the worker's list of calls. A scoreboard that comes in time is accepted just if its clock hasn't stopped, its results can be read, it has every court, and it is no older than the last.
-- No call is sent from a scoreboard whose `as_of` is on record as first given over 60 seconds before, or is no later than one that was found to have stopped (src/pulse.stet). That the record is kept from one round to the next is only tested.
-- A call that was sent stays on the unconfirmed list until it's known which call has its number. When the worker stops, a line is printed for each call on that list, and `run` fails just if there are any.
+- In each round, the worker reads the list of calls, and then the scoreboard. If either read fails, it calls nobody. Otherwise it sends the one call, if any, that the rules choose from them. Warnings have no part in that choice.
+- A round prints nothing before its call is sent, so paused output can't delay a call that's been chosen. It does hold up the next round, and so every later call.
+- Only the announcer's replies go into the worker's list of calls. A scoreboard that comes in time is accepted if its clock hasn't stopped, its results can be read, it has every court, and it is no older than the last. Any other is refused.
+- Once the worker's record shows that an `as_of` has stood for over 60 seconds, nobody is called until a later one comes (src/pulse.stet). That the record is kept from one round to the next is only tested.
+- A call that was sent stays on the unconfirmed list until it's known which call has its number. When the worker stops, it writes a line to standard error for each call on that list, and fails if there are any.
 - The day is declared over only if every match has a result.
-- The worker only runs a file that has a court, unique match ids, sides of the right size, each feeder listed earlier and of the same kind, no list that's empty or has an unknown court, and no `keep_from` without a list (src/order.stet). The other proofs say nothing of a file whose feeder isn't listed earlier.
+- The worker only runs a file that has a court, unique match ids, sides of the right size, each feeder listed earlier and of the same kind, no list that's empty or has an unknown court, and no `keep_from` without a list (src/order.stet).
 
 ## Where the proofs stop
-- They take the services' word. They assume that a scoreboard is current when it's sent, and that the announcer keeps its list and the first call for each number. NOTES.md says what happens if they don't, or if a count of stoppages falls. A scoreboard that's stuck is believed for its first minute.
+- They start from the file and the replies as the worker has read them. The reading is only tested, including that each match gets its own result, and that results for matches outside the file are passed over.
+- They only know that a match is being played if it was called. One that's started by hand holds neither its court nor its players.
+- They take the services' word, even for when a match ended. They assume that a scoreboard is current when it's sent, and that the announcer keeps its list and the first call for each number. NOTES.md says what happens if they don't, or if a count of stoppages falls. A scoreboard that's stuck is believed for its first minute.
 - They take a player to be an exact name. Someone who is listed as both Łukasz and Lukasz can be called to two courts.
 - They judge a call when it's decided, and not when it's heard. Rain can begin in between, and a stalled announcer can make that long. That match then counts as suspended, and is called back. Likewise, a call that's decided just before a `keep_from` can be heard after it.
-- They're about one worker's run, and begin and end at the three requests in src/services.stet.
-- They don't rule out a panic or a wait that never ends. A worker that panics, is killed, or gets a second Ctrl-C before it has stopped lists no unconfirmed calls.
+- They're about one run of one worker.
+- They don't rule out a panic or a wait that never ends. A worker that panics, is killed, or gets a second Ctrl-C before it has stopped lists no unconfirmed calls. Nor does one whose standard error stays paused for 5 seconds after it's told to stop, as after Ctrl-S. That's a bug, which REVIEWS.md describes.
 
 ## What's only tested
 - That retries, restarts and a second worker call no match twice, against fake services with injected faults.
-- The requests, their JSON and their timeouts, reading each match's result from the reply, and ignoring a scoreboard that's read late.
+- The requests, their JSON and their timeouts, and ignoring a scoreboard that's read late.
 - Which warnings a match's line has, against a model referee's over drawn days of corrections.
-- Stopping at a signal, even while the output is paused.
+- Stopping at a signal, even while standard output is paused.
 - The file's other checks, such as two spellings of a name, two places in one match or a court that's on a list twice, how its times are read, and that a good file is accepted.
 - The exit codes, and the wording of all that's printed, including the unconfirmed calls and why a match waits, such as which singles and which player a doubles names.
 
