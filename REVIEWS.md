@@ -1,5 +1,42 @@
 # Reviews
 
+## 2027-01-06, at 88e519c
+A second review of the same code, which looked where the one below didn't. Two small bugs were found, both in stopping while output is paused. Neither is the bug below, which is still open. No wrong call was found.
+
+### Bug 1: a stop on a paused terminal hides a call that was made, and exits with 0
+**Input.** In a terminal, start `tmp/main run example/day.json`. Both services work, and SF1 and SF2 are called. Press Ctrl-S. The scoreboard moves to 11:30, with both semi-finals ended at 10:30. After a poll, send one SIGTERM. Press Ctrl-Q 3 seconds later.
+
+**Right answer.** Either the line for F's call is shown, or the worker exits with 101, which README.md gives for "output was lost with no call in doubt". NOTES.md also says that the worker "calls nobody" while nobody takes its output.
+
+**What it did.** It called F during the pause, and the announcer confirmed it. It then exited with 0, and wrote nothing more to either output. So the referee's last line for F is `F: waiting for the winner of SF1`, though its players have been called.
+
+It's the same with standard error redirected, and a full pipe can also lose lines with exit code 0. If the pause ends half a second after the signal, the lines do come.
+
+### Bug 2: a stop on a full pipe can garble the output, or kill the worker
+**Input.** A file has courts A and B, and 300 singles, from M1 (a1 v b1) to M300 (a300 v b300). Standard output is a 64 KiB pipe that isn't being read, as with `| less`, and standard error isn't paused. Both courts close and reopen twice, which fills the pipe. Send one SIGTERM.
+
+**Right answer.** Exit code 101, since output was lost, and no line printed twice or run into another.
+
+**What it did.** After 5 seconds it died of the signal, with none of README.md's exit codes, and said `stopped: the grace period after a signal ran out`. The pipe held the line `10:00 M10:00 M3: waiting for a court`.
+
+It depends on where the pipe fills. Of 32 sizes of day from 100 to 410 matches, one did this, 25 gave 101, and six gave bug 1's 0. With 382 matches, and a reader that came back 3 seconds after the signal, it gave 101, but broke off a line and began that round's lines again: `10:00 M258: waiting for M1, which is suspend10:00 A: closed`. In a separate run on a full pipe, an unconfirmed call was still reported.
+
+### For the owner to decide
+Each of these was seen, and none breaks a stated rule.
+1. **Should one feeder be allowed to fill two places?** By a slip, SF1 and SF2 both have `"winner_of": "Q1"`. `check` accepts that, unless a later match joins the two. Q1's winner loses SF1, and is then called to SF2.
+2. **Should a Greek name in capitals be the same player?** Greek drops its accents in capitals, and draws often put surnames in capitals. Μαρία Σάκκαρη and Μαρία ΣΑΚΚΑΡΗ were called to two courts at once. `check` also takes Рублёв and Рублев, and Ann Lee and LEE Ann, for two players.
+3. **Should an id with a stray space be refused?** The file has `"M1 "`, and the scorer posts a result for `M1`. It's ignored as someone else's, so the match keeps its court, and nothing says why.
+4. **Should a result with `"is_walkover": null` stop the day?** The field may be left out, and null counts as left out in the file, but on the scoreboard it makes the whole reply unusable. So do `"results": null` and `"results": []`, which some servers send for an empty map.
+
+### What was tried
+All of it was on the built program, against stand-in services.
+- 300 stops at random moments during a burst of calls, by all three signals, with dropped requests and replies. Every call that the announcer kept was printed or reported, none was made twice, and each exit code was right.
+- About 60 odd scoreboards, with half surrogates, bad UTF-8, extreme numbers, repeated fields and other ways to write a time. Each was read rightly or refused.
+- Addresses with a path or a query, kept-alive connections, gzip, chunks, a body cut short, HTTPS with a trusted and an untrusted certificate, and a stop during a stalled handshake.
+- 4,514 pairs of names, which cover Unicode 14's case pairs, accented Latin letters, punctuation, spaces and format characters. All were refused but 25 rare format characters, such as the Arabic number sign.
+- 20 odd files, ten values of `--poll`, and outputs that are closed, shared in one file, or on a full disk.
+- 47,000 polls with failures mixed in, over which memory stayed at 4 MB and no connection leaked. After rain on a day of 2,000 matches and 60 courts, 30 call backs took 0.3 seconds.
+
 ## 2027-01-06, at 46ec591
 One bug was found, in stopping. No wrong call was found.
 
