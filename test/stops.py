@@ -1,0 +1,139 @@
+#!/usr/bin/env python3
+# Stops the built program, $PROGRAM, while real terminals and pipes hold up its output. The cases
+# spend their time waiting, so they all run at once.
+import concurrent.futures
+import contextlib
+import json
+import os
+import pathlib
+import pty
+import signal
+import subprocess
+import sys
+import tempfile
+import termios
+import threading
+import time
+import traceback
+
+EXAMPLE = pathlib.Path(__file__).resolve().parent.parent / "example"
+sys.dont_write_bytecode = True
+sys.path.insert(0, str(EXAMPLE))
+import services
+
+DAY = json.loads((EXAMPLE / "day.json").read_text())
+REPORT = "unconfirmed: SF1 may have been called to Centre (Ann v Bea), as call 1"
+
+
+class Club(services.Club):
+    """Its scoreboard changes only when a test says so."""
+
+    def __init__(self, order):
+        super().__init__(order["courts"])
+        self.order = order
+        self.court = {"is_open": True, "stoppages": 0}
+
+    def scoreboard(self):
+        courts = {name: self.court for name in self.courts}
+        return {"as_of": services.timestamp(self.minute), "courts": courts, "results": self.results}
+
+
+class SilentClub(Club):
+    """Takes each call, and doesn't reply before the worker has given up."""
+
+    def __init__(self, order):
+        super().__init__(order)
+        self.unanswered = []
+
+    def announce(self, call):
+        self.unanswered.append(call["match_id"])
+        time.sleep(6)
+        raise ConnectionError
+
+
+class Output:
+    """The worker writes to `far`, and the test reads from `near`."""
+
+    def read(self):
+        """Takes all that comes, until the worker has gone."""
+        data = b""
+        with contextlib.suppress(OSError):  # That's how a terminal ends.
+            while chunk := os.read(self.near, 65536):
+                data += chunk
+        return data.decode().replace("\r\n", "\n")
+
+
+class Terminal(Output):
+    def __init__(self):
+        self.near, self.far = pty.openpty()
+
+    def pause(self):
+        os.write(self.near, termios.tcgetattr(self.near)[6][termios.VSTOP])
+        time.sleep(0.2)
+
+    def resume(self):
+        os.write(self.near, termios.tcgetattr(self.near)[6][termios.VSTART])
+
+
+@contextlib.contextmanager
+def running(club, stdout, stderr=None):
+    """Yields the worker. With no `stderr`, that's a pipe of its own that's never full."""
+    url = f"http://127.0.0.1:{services.serve(club, 0).server_port}"
+    with tempfile.NamedTemporaryFile("w", dir=".", delete=False) as file:
+        json.dump(club.order, file)
+    worker = subprocess.Popen(
+        [os.environ["PROGRAM"], "run", file.name, "--poll", "20ms"],
+        env={**os.environ, "SCORING_URL": url, "ANNOUNCER_URL": url, "TZ": "UTC"},
+        stdout=stdout.far, stderr=stderr.far if stderr else subprocess.PIPE, text=True)
+    for output in {stdout, stderr} - {None}:
+        os.close(output.far)
+    watchdog = threading.Timer(90, worker.kill)
+    watchdog.start()
+    try:
+        yield worker
+    finally:
+        watchdog.cancel()
+        worker.kill()
+
+
+def wait_until(condition):
+    deadline = time.monotonic() + 60
+    while not condition():
+        assert time.monotonic() < deadline, "it never happened"
+        time.sleep(0.02)
+
+
+def test_a_stop_on_a_paused_terminal_waits_to_report_the_call():
+    club, terminal = SilentClub(DAY), Terminal()
+    with running(club, terminal, terminal) as worker:
+        wait_until(lambda: club.unanswered)
+        time.sleep(1)
+        terminal.pause()
+        worker.terminate()
+        time.sleep(15)
+        terminal.resume()
+        shown = terminal.read()
+        assert (worker.wait(), shown.splitlines().count(REPORT)) == (1, 1), (worker.returncode, shown)
+        assert club.unanswered == ["SF1"], club.unanswered
+
+
+def cases():
+    yield test_a_stop_on_a_paused_terminal_waits_to_report_the_call,
+
+
+def passes(case):
+    test, *arguments = case
+    try:
+        test(*arguments)
+    except Exception:
+        print(f"FAILED {test.__name__}{arguments}\n{traceback.format_exc()}", file=sys.stderr)
+        return False
+    return True
+
+
+if __name__ == "__main__":
+    # A worker would inherit a signal that's ignored here, as under nohup or after a script's `&`.
+    for number in (signal.SIGINT, signal.SIGHUP):
+        signal.signal(number, signal.SIG_DFL)
+    with concurrent.futures.ThreadPoolExecutor(len(list(cases()))) as pool:
+        sys.exit(not all(list(pool.map(passes, cases()))))
