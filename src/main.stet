@@ -45,6 +45,9 @@ claim never uses network except [Services.announce, Services.calls_after, Servic
 // Only the announcer's replies go into the worker's copy of its list.
 claim never uses Ledger.record except [Watch.announce, Watch.read_calls]
 
+// No stop has a deadline, at which the worker would be killed with its report unwritten.
+claim before sockets.until_signal(_, grace, _) { grace == forever }
+
 type Failure = unconfirmed_call | bad_input(Text) | no_answer(Text)
 
 fn read_order(file: cli.File) -> Order {

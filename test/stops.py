@@ -3,6 +3,8 @@
 # spend their time waiting, so they all run at once.
 import concurrent.futures
 import contextlib
+import fcntl
+import itertools
 import json
 import os
 import pathlib
@@ -23,6 +25,7 @@ import services
 
 DAY = json.loads((EXAMPLE / "day.json").read_text())
 REPORT = "unconfirmed: SF1 may have been called to Centre (Ann v Bea), as call 1"
+SIGNALS = (signal.SIGINT, signal.SIGTERM, signal.SIGHUP)
 
 
 class Club(services.Club):
@@ -75,6 +78,24 @@ class Terminal(Output):
         os.write(self.near, termios.tcgetattr(self.near)[6][termios.VSTART])
 
 
+class Pipe(Output):
+    def __init__(self):
+        self.near, self.far = os.pipe()
+        fcntl.fcntl(self.far, fcntl.F_SETPIPE_SZ, 65536)
+
+    def pause(self):
+        """Fills it with blank lines."""
+        filler = os.open(f"/proc/self/fd/{self.near}", os.O_WRONLY | os.O_NONBLOCK)
+        for size in (4096, 1):
+            with contextlib.suppress(BlockingIOError):
+                while True:
+                    os.write(filler, b"\n" * size)
+        os.close(filler)
+
+    def resume(self):
+        pass  # Reading it does that.
+
+
 @contextlib.contextmanager
 def running(club, stdout, stderr=None):
     """Yields the worker. With no `stderr`, that's a pipe of its own that's never full."""
@@ -117,8 +138,45 @@ def test_a_stop_on_a_paused_terminal_waits_to_report_the_call():
         assert club.unanswered == ["SF1"], club.unanswered
 
 
+@contextlib.contextmanager
+def waiting_to_report(kind, is_shared, stop):
+    """Yields a worker that was stopped long ago with a call in doubt, and its paused standard error."""
+    club, errors = SilentClub(DAY), kind()
+    with running(club, errors if is_shared else Pipe(), errors) as worker:
+        wait_until(lambda: club.unanswered)
+        errors.pause()
+        worker.send_signal(stop)
+        time.sleep(12)
+        assert worker.poll() is None, worker.returncode
+        yield worker, errors
+        assert club.unanswered == ["SF1"], club.unanswered
+
+
+def test_the_report_comes_when_the_pause_ends(*setting):
+    with waiting_to_report(*setting) as (worker, errors):
+        errors.resume()
+        shown = errors.read().strip()
+        assert (worker.wait(), shown.splitlines().count(REPORT)) == (1, 1), (worker.returncode, shown)
+
+
+def test_a_further_ctrl_c_ends_the_wait(*setting):
+    with waiting_to_report(*setting) as (worker, _):
+        worker.send_signal(signal.SIGINT)
+        assert worker.wait(10) == -signal.SIGINT, worker.returncode
+
+
+def test_closing_the_output_ends_the_wait(*setting):
+    with waiting_to_report(*setting) as (worker, errors):
+        os.close(errors.near)
+        assert worker.wait(10) == 1, worker.returncode
+
+
 def cases():
     yield test_a_stop_on_a_paused_terminal_waits_to_report_the_call,
+    for setting in itertools.product((Terminal, Pipe), (True, False), SIGNALS):
+        yield test_the_report_comes_when_the_pause_ends, *setting
+        yield test_a_further_ctrl_c_ends_the_wait, *setting
+        yield test_closing_the_output_ends_the_wait, *setting
 
 
 def passes(case):
@@ -133,7 +191,7 @@ def passes(case):
 
 if __name__ == "__main__":
     # A worker would inherit a signal that's ignored here, as under nohup or after a script's `&`.
-    for number in (signal.SIGINT, signal.SIGHUP):
+    for number in SIGNALS:
         signal.signal(number, signal.SIG_DFL)
     with concurrent.futures.ThreadPoolExecutor(len(list(cases()))) as pool:
         sys.exit(not all(list(pool.map(passes, cases()))))
