@@ -10,7 +10,7 @@
 4. A match is only called to a court that's open and empty, and once its feeders have winners.
 5. No match is called twice, whatever is retried or restarted. Only a stoppage earns it another call.
 6. The same events always produce the same calls: the highest-ranked match that's ready goes first.
-7. When the worker stops, the referee is told of every call that may or may not have been announced.
+7. When the worker stops, the referee is told of every call that may or may not have been announced. One stop signal never loses that report, however long output is paused.
 8. A file that spells one player in two ways is never run. Two names are one player's if they differ only in case, spacing, invisible characters, punctuation or accents on Latin letters.
 9. Neither a warning nor a result for a match outside the file ever changes a call.
 10. Nobody is called from a scoreboard whose clock has been seen standing for over a minute.

@@ -14,7 +14,7 @@ Build it with `stet build`. To watch a made-up day go by in a few seconds:
 
 `run` prints a line in local time whenever something changes, such as `11:35 D: waiting for Bea, who rests until 12:35`. A request times out after 5 seconds. While either service fails, the worker says so on standard error, calls nobody, and tries again at each poll.
 
-It ends when every match has a result, or at Ctrl-C, SIGTERM or SIGHUP, and then lists any call that was sent but never confirmed. It saves nothing, so to carry on, or to take up an edited file, start it again.
+It ends when every match has a result, or at Ctrl-C, SIGTERM or SIGHUP, and then lists any call that was sent but never confirmed. If standard error is paused, as after Ctrl-S, it waits to list them, however long that takes, and calls nobody meanwhile. A second Ctrl-C ends that wait, and a closed terminal or pipe isn't waited for. It saves nothing, so to carry on, or to take up an edited file, start it again.
 
 | Exit code | Meaning |
 |-|-|
@@ -119,7 +119,7 @@ A match's line ends with any of these, in this order. They never change a call.
 - They take a player to be an exact name. Someone who is listed as both Łukasz and Lukasz can be called to two courts.
 - They judge a call when it's decided, and not when it's heard. Rain can begin in between, and a stalled announcer can make that long. That match then counts as suspended, and is called back. Likewise, a call that's decided just before a `keep_from` can be heard after it.
 - They're about one run of one worker.
-- They don't rule out a panic or a wait that never ends. A worker that panics, is killed, or gets a second Ctrl-C before it has stopped lists no unconfirmed calls. Nor does one whose standard error stays paused for 5 seconds after it's told to stop, as after Ctrl-S. That's a bug, which REVIEWS.md describes.
+- They don't rule out a panic or a wait that never ends. A worker that panics, is killed, or gets a second Ctrl-C before it has stopped lists no unconfirmed calls.
 
 ## What's only tested
 - That retries, restarts and a second worker call no match twice, against fake services with injected faults.

@@ -48,7 +48,7 @@ claim never uses Ledger.record except [Watch.announce, Watch.read_calls]
 // No stop has a deadline, at which the worker would be killed with its report unwritten.
 claim before sockets.until_signal(_, grace, _) { grace == forever }
 
-type Failure = unconfirmed_call | bad_input(Text) | no_answer(Text)
+type Failure = bad_input(Text) | no_answer(Text)
 
 fn read_order(file: cli.File) -> Order {
   source = io.read(file.path()) catch e { fail Failure.bad_input("{e}") }
@@ -77,10 +77,10 @@ fn status(take view: Watch, local: Zone) {
   for standing in today.matches { Console.print(report.match_line(today, standing, local)) }
 }
 
-fn run(take view: Watch, local: Zone, poll: Duration) {
-  // However the worker ends, each call that it leaves in doubt is printed, and the command fails.
+fn run(take view: Watch, local: Zone, poll: Duration) -> u8 {
+  // However the worker ends, each call that it leaves in doubt is printed, and it exits with 1.
   claim any worker.run(ended, _, _) returned _ {
-    is_reported(ended.ledger.unconfirmed) and succeeds == ended.ledger.unconfirmed.is_empty()
+    is_reported(ended.ledger.unconfirmed) and (result != 1) == ended.ledger.unconfirmed.is_empty()
   }
 
   // An ordinary print that nobody reads would keep a stop from being noticed.
@@ -89,15 +89,16 @@ fn run(take view: Watch, local: Zone, poll: Duration) {
   var voice = Narrator(local)
 
   // The report is made inside, where a repeated SIGTERM or a closed pipe can't cut it off.
-  _ = sockets.until_signal([:int, :term, :hup], 5s, () => {
+  (exit_code, _) = sockets.until_signal([:int, :term, :hup], forever, () => {
     ending = worker.run(edit view, edit voice, poll)
     sign_off(edit voice, ending, view.ledger.unconfirmed)
   })
 
-  if not view.ledger.unconfirmed.is_empty() { fail Failure.unconfirmed_call }
+  exit_code
 }
 
-fn sign_off(edit voice: Narrator, ending: worker.Ending, unconfirmed: [Call]) {
+// Returns the exit code. It waits for as long as standard error is paused.
+fn sign_off(edit voice: Narrator, ending: worker.Ending, unconfirmed: [Call]) -> u8 {
   claim is_reported(unconfirmed)
 
   for call in unconfirmed { io.print_error(report.unconfirmed_line(call)) }
@@ -105,34 +106,37 @@ fn sign_off(edit voice: Narrator, ending: worker.Ending, unconfirmed: [Call]) {
     :day_over => "Every match has a result."
     :stopped => "Stopped. Run the same command to carry on."
   })
+
+  if unconfirmed.is_empty() { return 0 }
+  io.print_error("order-of-play: the announcer didn't confirm every call")
+  1
 }
 
 spec fn is_reported(calls: [Call]) -> Bool {
   every call in calls { io.print_error(report.unconfirmed_line(call)) called }
 }
 
-fn perform(command: Command) {
+fn perform(command: Command) -> u8 {
   // The pool is quiet because each failure is reported in the referee's terms.
   with Http = client.new_pool(quiet: true) {
     match command {
       :check(file) => check(read_order(file))
       :status(file) => status(start_watch(file), local_zone())
-      :run(file, pace) => run(start_watch(file), local_zone(), pace.poll)
+      :run(file, pace) => return run(start_watch(file), local_zone(), pace.poll)
     }
   }
+
+  0
 }
 
 fn main() -> u8 {
   command = cli.read<Command>("order-of-play") catch e { return cli.report(e) }
   perform(command) catch failure {
     (exit_code, message) = match failure {
-      :unconfirmed_call => (u8(1), "the announcer didn't confirm every call")
       :bad_input(message) => (u8(2), message)
       :no_answer(message) => (u8(3), message)
     }
 
-    return io.report(exit_code, "order-of-play: {system.unquoted_line(message)}")
+    io.report(exit_code, "order-of-play: {system.unquoted_line(message)}")
   }
-
-  0
 }
