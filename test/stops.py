@@ -9,6 +9,7 @@ import json
 import os
 import pathlib
 import pty
+import select
 import signal
 import subprocess
 import sys
@@ -25,6 +26,7 @@ import services
 
 DAY = json.loads((EXAMPLE / "day.json").read_text())
 REPORT = "unconfirmed: SF1 may have been called to Centre (Ann v Bea), as call 1"
+STOPPED = "Stopped. Run the same command to carry on."
 SIGNALS = (signal.SIGINT, signal.SIGTERM, signal.SIGHUP)
 
 
@@ -57,11 +59,11 @@ class SilentClub(Club):
 class Output:
     """The worker writes to `far`, and the test reads from `near`."""
 
-    def read(self):
-        """Takes all that comes, until the worker has gone."""
+    def read(self, until=lambda data: False):
+        """Takes all that comes, until it has enough or the worker has gone."""
         data = b""
         with contextlib.suppress(OSError):  # That's how a terminal ends.
-            while chunk := os.read(self.near, 65536):
+            while not until(data) and (chunk := os.read(self.near, 65536)):
                 data += chunk
         return data.decode().replace("\r\n", "\n")
 
@@ -83,14 +85,18 @@ class Pipe(Output):
         self.near, self.far = os.pipe()
         fcntl.fcntl(self.far, fcntl.F_SETPIPE_SZ, 65536)
 
+    def writer(self):
+        return open(os.open(f"/proc/self/fd/{self.near}", os.O_WRONLY | os.O_NONBLOCK), "wb", buffering=0)
+
+    def is_full(self):
+        with self.writer() as writer:
+            return not select.select([], [writer], [], 0)[1]
+
     def pause(self):
         """Fills it with blank lines."""
-        filler = os.open(f"/proc/self/fd/{self.near}", os.O_WRONLY | os.O_NONBLOCK)
-        for size in (4096, 1):
-            with contextlib.suppress(BlockingIOError):
-                while True:
-                    os.write(filler, b"\n" * size)
-        os.close(filler)
+        with self.writer() as writer:
+            while writer.write(b"\n" * 4096) or writer.write(b"\n"):
+                pass
 
     def resume(self):
         pass  # Reading it does that.
@@ -171,7 +177,81 @@ def test_closing_the_output_ends_the_wait(*setting):
         assert worker.wait(10) == 1, worker.returncode
 
 
+def test_a_stop_that_loses_a_calls_line_exits_with_101():
+    club, terminal = Club(DAY), Terminal()
+    with running(club, terminal) as worker:
+        terminal.read(until=lambda data: b"who is playing SF1\r\n" in data)
+        terminal.pause()
+        result = {"winner": 1, "ended_at": services.timestamp(30)}
+        club.minute, club.results = 90, {"SF1": result, "SF2": result}
+        wait_until(lambda: len(club.calls) == 3)
+        time.sleep(2)
+        worker.terminate()
+        assert worker.wait(10) == 101, worker.returncode
+        assert [call["match_id"] for call in club.calls] == ["SF1", "SF2", "F"], club.calls
+
+
+def day_of_singles(size):
+    matches = [
+        {"id": f"M{n}", "kind": "singles", "sides": [{"players": [f"a{n}"]}, {"players": [f"b{n}"]}]}
+        for n in range(1, size + 1)]
+    return {**DAY, "courts": ["A", "B"], "matches": matches}
+
+
+class ShoweryClub(Club):
+    """Closes or reopens its courts at every fourth poll, so each run prints the same lines."""
+
+    polls = 0
+
+    def scoreboard(self):
+        changes = self.polls // 4
+        self.polls += 1
+        self.court = {"is_open": changes % 2 == 0, "stoppages": (changes + 1) // 2}
+        return super().scoreboard()
+
+
+def test_a_full_pipe_holds_the_beginning_of_what_a_reader_would_get():
+    order, read, unread = day_of_singles(300), Pipe(), Pipe()
+    with running(ShoweryClub(order), read):
+        whole = read.read(until=lambda data: len(data) > 65536)
+    with running(ShoweryClub(order), unread) as worker:
+        wait_until(unread.is_full)
+        time.sleep(2)
+        worker.terminate()
+        assert worker.wait(10) == 101, worker.returncode
+        held = unread.read()
+        assert whole.startswith(held), held[-200:]
+
+
+class FailingClub(Club):
+    is_down, failures = False, 0
+
+    def scoreboard(self):
+        if self.is_down:
+            self.failures += 1
+            raise ConnectionError
+        return super().scoreboard()
+
+
+def test_a_stop_waits_for_a_paused_warning():
+    club, terminal = FailingClub(DAY), Terminal()
+    with running(club, terminal, terminal) as worker:
+        terminal.read(until=lambda data: b"who is playing SF1\r\n" in data)
+        terminal.pause()
+        club.is_down = True
+        wait_until(lambda: club.failures)
+        time.sleep(2)
+        worker.terminate()
+        time.sleep(12)
+        terminal.resume()
+        shown = terminal.read()
+        assert (worker.wait(), shown.splitlines()[1:]) == (0, [STOPPED]), (worker.returncode, shown)
+
+
 def cases():
+    yield test_a_stop_that_loses_a_calls_line_exits_with_101,
+    yield test_a_full_pipe_holds_the_beginning_of_what_a_reader_would_get,
+    yield test_a_stop_waits_for_a_paused_warning,
     yield test_a_stop_on_a_paused_terminal_waits_to_report_the_call,
     for setting in itertools.product((Terminal, Pipe), (True, False), SIGNALS):
         yield test_the_report_comes_when_the_pause_ends, *setting
