@@ -1,6 +1,6 @@
 #!/usr/bin/env python3
 # Stops the built program, $PROGRAM, while real terminals and pipes hold up its output. The cases
-# spend their time waiting, so they all run at once.
+# spend their time waiting, so many run at once.
 import concurrent.futures
 import contextlib
 import fcntl
@@ -9,6 +9,8 @@ import json
 import os
 import pathlib
 import pty
+import random
+import re
 import select
 import signal
 import subprocess
@@ -109,7 +111,7 @@ def running(club, stdout, stderr=None):
     with tempfile.NamedTemporaryFile("w", dir=".", delete=False) as file:
         json.dump(club.order, file)
     worker = subprocess.Popen(
-        [os.environ["PROGRAM"], "run", file.name, "--poll", "20ms"],
+        [os.environ["PROGRAM"], "run", file.name, "--poll", "200ms"],
         env={**os.environ, "SCORING_URL": url, "ANNOUNCER_URL": url, "TZ": "UTC"},
         stdout=stdout.far, stderr=stderr.far if stderr else subprocess.PIPE, text=True)
     for output in {stdout, stderr} - {None}:
@@ -248,7 +250,75 @@ def test_a_stop_waits_for_a_paused_warning():
         assert (worker.wait(), shown.splitlines()[1:]) == (0, [STOPPED]), (worker.returncode, shown)
 
 
+class DeafClub(Club):
+    def announce(self, call):
+        raise ConnectionError
+
+
+MESSAGES = re.compile(
+    r"unconfirmed: M1 may have been called to A \(a1 v b1\), as call 1"
+    r"|order-of-play: the announcer didn't confirm every call"
+    r"|The program couldn't write its standard output\."
+    r"|\d\d:\d\d trouble with the announcer: [^;]*; will keep trying")
+
+
+def test_a_drawn_stop_garbles_nothing_and_has_the_right_exit_code(kind, is_shared, is_in_doubt, seed):
+    draw = random.Random(seed)
+
+    # Only M1 can be called. Long ids fill the output, and the longest don't fit in one pipe write.
+    size, padding = draw.choice([(3, 0), (draw.randrange(230, 400), 230), (20, draw.randrange(4096, 9000))])
+    order = day_of_singles(size)
+    lines = ["A: open", "B: open"] + ["M1: ready to be called"] * is_in_doubt
+    for match in order["matches"][is_in_doubt:]:
+        match.update(id=match["id"] + "x" * padding, not_before=services.timestamp(60))
+        lines.append(f"{match['id']}: waiting for its start time, 11:00")
+    whole = "".join(f"10:00 {line}\n" for line in lines) + STOPPED + "\n"
+
+    output = kind()
+    with running(DeafClub(order), output, output if is_shared else None) as worker:
+        select.select([output.near], [], [])
+        time.sleep(1)
+        if kind is Terminal:
+            output.pause()
+        worker.send_signal(draw.choice(SIGNALS))
+        pause = draw.choice([0.5, 3, 10])
+        with contextlib.suppress(subprocess.TimeoutExpired):
+            worker.wait(pause)
+        assert is_shared or pause < 10 or worker.returncode is not None, "it didn't leave"
+        output.resume()
+        shown = output.read()
+        errors = [line for line in shown.splitlines() if MESSAGES.fullmatch(line)]
+        if is_shared:
+            shown = "".join(line for line in shown.splitlines(True) if line[:-1] not in errors)
+            if shown != whole:
+                shown = shown.removesuffix("\n")  # A line that broke off is ended before a message.
+        else:
+            errors = worker.stderr.read().splitlines()
+
+        assert whole.startswith(shown), shown[-200:]
+        assert sum(line.startswith("unconfirmed: ") for line in errors) == is_in_doubt, errors
+        assert worker.wait() == (1 if is_in_doubt else 0 if shown == whole else 101), worker.returncode
+
+
+def test_a_stop_after_the_reader_has_gone_exits_with_101(kind, stop):
+    output = kind()
+    with running(Club(DAY), output) as worker:
+        output.read(until=lambda data: re.search(rb"who is playing SF1\r?\n", data))
+        os.close(output.near)
+        worker.send_signal(stop)
+        assert worker.wait(10) == 101, worker.returncode
+
+
+def test_a_closed_pipe_alone_ends_the_worker_quietly():
+    pipe = Pipe()
+    os.close(pipe.near)
+    order = {**DAY, "matches": [{**DAY["matches"][0], "not_before": services.timestamp(60)}]}
+    with running(ShoweryClub(order), pipe) as worker:
+        assert (worker.wait(), worker.stderr.read()) == (-signal.SIGPIPE, ""), worker.returncode
+
+
 def cases():
+    yield test_a_closed_pipe_alone_ends_the_worker_quietly,
     yield test_a_stop_that_loses_a_calls_line_exits_with_101,
     yield test_a_full_pipe_holds_the_beginning_of_what_a_reader_would_get,
     yield test_a_stop_waits_for_a_paused_warning,
@@ -257,6 +327,10 @@ def cases():
         yield test_the_report_comes_when_the_pause_ends, *setting
         yield test_a_further_ctrl_c_ends_the_wait, *setting
         yield test_closing_the_output_ends_the_wait, *setting
+    for setting in itertools.product((Terminal, Pipe), SIGNALS):
+        yield test_a_stop_after_the_reader_has_gone_exits_with_101, *setting
+    for seed, setting in enumerate(8 * list(itertools.product((Terminal, Pipe), (True, False), (True, False)))):
+        yield test_a_drawn_stop_garbles_nothing_and_has_the_right_exit_code, *setting, seed
 
 
 def passes(case):
@@ -273,5 +347,5 @@ if __name__ == "__main__":
     # A worker would inherit a signal that's ignored here, as under nohup or after a script's `&`.
     for number in SIGNALS:
         signal.signal(number, signal.SIG_DFL)
-    with concurrent.futures.ThreadPoolExecutor(len(list(cases()))) as pool:
+    with concurrent.futures.ThreadPoolExecutor(48) as pool:
         sys.exit(not all(list(pool.map(passes, cases()))))
