@@ -19,6 +19,7 @@
 13. Matches never wait on each other for good.
 14. No doubles is started while one of its players has a place in a higher-ranked singles with no result.
 15. Rule 14 changes no call and no line for a file that lists nobody for both singles and doubles.
+16. `run` exits with 0 only if all of its standard output was written. No line is repeated or run into another.
 
 ## Other rules
 - A match overtakes a higher-ranked one that isn't ready, whose start time hasn't come, or that can have none of its courts. That holds even if the two share a player, whose higher-ranked match then waits longer, perhaps past its start time, unless a doubles would be overtaking a singles (rule 14).
@@ -41,7 +42,9 @@
 - If a feeder's result is withdrawn after the next match was called, the place stays with those who were called, so that match can still resume.
 - Nobody is called while the scoreboard lacks one of the file's courts, or while the announcer's list names a match or a court that the file doesn't have. So a court that has been used is taken out of play by closing it on the scoreboard.
 - A scoreboard is ignored if over 5 seconds have passed on the worker's clock since it was asked for, as after Ctrl-Z or a laptop's sleep.
-- While nobody takes its output, as after Ctrl-S, the worker waits and calls nobody. It then carries on from a fresh scoreboard. A closed pipe stops it, and a full disk doesn't.
+- While nobody takes its output, as after Ctrl-S, the worker waits at the next line that it prints. One call may still go out before that, and no more. It then carries on from a fresh scoreboard.
+- A closed pipe stops the worker, which ends quietly by SIGPIPE unless a call is in doubt or it had a stop signal too. A full disk doesn't stop it, and once there's room, printing carries on after a line break.
+- After a stop, paused standard output is waited for about 2 seconds. If a line breaks off there, nothing more is printed to it, and standard error gets a line break, in case the two share a terminal or a pipe.
 - The minute that `as_of` may stand runs from the first reply that had it, even one that was refused for a missing court or a malformed result, but not one that came late or couldn't be read at all. Time that the worker spent frozen or its machine asleep counts, and so does putting its date forward. Results that come while the clock is stopped aren't shown until it moves.
 - A scoreboard whose `as_of` is before the last one's is ignored. If the scoring service's clock is put back a long way, start the worker again.
 - A file is refused if it has an unknown field, no court, a repeated court or match, a feeder of the other kind, someone who could have two places in one match, or two courts whose names differ only in case, spacing or invisible characters.

@@ -14,15 +14,17 @@ Build it with `stet build`. To watch a made-up day go by in a few seconds:
 
 `run` prints a line in local time whenever something changes, such as `11:35 D: waiting for Bea, who rests until 12:35`. A request times out after 5 seconds. While either service fails, the worker says so on standard error, calls nobody, and tries again at each poll.
 
-It ends when every match has a result, or at Ctrl-C, SIGTERM or SIGHUP, and then lists any call that was sent but never confirmed. If standard error is paused, as after Ctrl-S, it waits to list them, however long that takes, and calls nobody meanwhile. A second Ctrl-C ends that wait, and a closed terminal or pipe isn't waited for. It saves nothing, so to carry on, or to take up an edited file, start it again.
+It ends when every match has a result, or at Ctrl-C, SIGTERM or SIGHUP, and then lists any call that was sent but never confirmed. If standard error is paused, as after Ctrl-S, it waits to list them, however long that takes, and calls nobody meanwhile. A second Ctrl-C ends that wait, and a closed terminal or pipe isn't waited for. It also waits to say that a service failed or output was lost. If only standard output is paused, it leaves within 10 seconds of the signal. That output may then break off, so use `status` to see the latest calls.
+
+It saves nothing, so to carry on, or to take up an edited file, start it again.
 
 | Exit code | Meaning |
 |-|-|
-| 0 | Finished or stopped, with no call in doubt |
+| 0 | Finished or stopped, with no call in doubt and all of standard output written |
 | 1 | Finished or stopped, with an unconfirmed call |
 | 2 | A mistake in the command line, the file or a setting |
 | 3 | `status` got no usable answer from a service |
-| 101 | A panic, or output was lost with no call in doubt, as on a full disk |
+| 101 | A panic, or output was lost with no call in doubt, as on a full disk or at a stop while it's paused |
 
 ## The order of play
 example/day.json shows every field that a file needs. List `courts` in order of preference, and `matches` in order of rank. A side is either its `players` or the `winner_of` an earlier match. `day` has to be new each day.

@@ -5,7 +5,7 @@
 import cli
 import client
 import io
-import sockets
+import sockets { Signals }
 import system
 import zone { Zone }
 import ./day { Call }
@@ -83,17 +83,22 @@ fn run(take view: Watch, local: Zone, poll: Duration) -> u8 {
     is_reported(ended.ledger.unconfirmed) and (result != 1) == ended.ledger.unconfirmed.is_empty()
   }
 
+  // It exits with 0 only if the narrator's last word is that all of its lines were written.
+  claim if result == 0 { last Narrator.finish returned :whole }
+
   // An ordinary print that nobody reads would keep a stop from being noticed.
   claim never uses Console.print except [Narrator.speak]
 
   var voice = Narrator(local)
 
   // The report is made inside, where a repeated SIGTERM or a closed pipe can't cut it off.
-  (exit_code, _) = sockets.until_signal([:int, :term, :hup], forever, () => {
+  (exit_code, received) = sockets.until_signal([:int, :term, :hup], forever, () => {
     ending = worker.run(edit view, edit voice, poll)
     sign_off(edit voice, ending, view.ledger.unconfirmed)
   })
 
+  // As with any command before `| head`, a closed pipe ends it by that signal.
+  if received is some(:pipe) and exit_code != 1 { Signals.exit_with_signal(:pipe) }
   exit_code
 }
 
@@ -102,14 +107,21 @@ fn sign_off(edit voice: Narrator, ending: worker.Ending, unconfirmed: [Call]) ->
   claim is_reported(unconfirmed)
 
   for call in unconfirmed { io.print_error(report.unconfirmed_line(call)) }
-  voice.finish(match ending {
+  delivery = voice.finish(match ending {
     :day_over => "Every match has a result."
     :stopped => "Stopped. Run the same command to carry on."
   })
 
-  if unconfirmed.is_empty() { return 0 }
-  io.print_error("order-of-play: the announcer didn't confirm every call")
-  1
+  if not unconfirmed.is_empty() {
+    io.print_error("order-of-play: the announcer didn't confirm every call")
+    return 1
+  }
+
+  if delivery is :lost {
+    io.print_error("The program couldn't write its standard output.")
+  }
+
+  if delivery is :whole { 0 } else { 101 }
 }
 
 spec fn is_reported(calls: [Call]) -> Bool {

@@ -1,10 +1,10 @@
 // The running commentary: a line for the referee whenever something changes.
 import io
-import system { Stdout }
 import tasks
 import zone { Zone }
 import ./day { Day, Standing }
 import ./order { Name }
+import ./printer { Delivery, Printer }
 import ./report
 import ./watch { Service, Trouble }
 
@@ -12,13 +12,13 @@ type Subject = court(Name) | fixture(Name)
 
 pub type Narrator {
   local: Zone,
+  output: Printer,
   latest: Map<Subject, Text> = Map(),
   warned_calls: Map<Name, Int> = Map(),
-  unsaid: Text = "",
   troubles: List<Trouble> = [],
 }
 
-pub fn Narrator.new(local: Zone) -> Narrator { Narrator { local } }
+pub fn Narrator.new(local: Zone) -> Narrator { Narrator { local, output: Printer() } }
 
 // Notes what has changed, for `speak` to print.
 // While calls are going out, the reasons for waiting change with each one, so they're left out.
@@ -49,28 +49,19 @@ fn Narrator.remember_fallen_count(edit self, today: Day, standing: Standing) {
 
 fn Narrator.note_line(edit self, stamp: Str, subject: Subject, line: Text) {
   if @latest.get(subject) == line { return }
-  @unsaid.add("{stamp} {line}\n")
+  @output.add_line("{stamp} {line}")
   @latest[subject] = line
 }
 
 // Prints what was noted. Unlike an ordinary print, it gives way to a stop if nobody is reading.
-pub fn Narrator.speak(edit self) {
-  if @unsaid.is_empty() { return }
-  io.write_stdout(@unsaid) catch e {
-    if e.reason is :canceled { return }
-
-    // This fails too, and so stops the worker at a closed pipe, or else sets its exit code.
-    Stdout.write(@unsaid)
-  }
-
-  @unsaid.clear()
-}
+pub fn Narrator.speak(edit self) { @output.flush() }
 
 // After a stop, the last lines only wait a moment for their reader.
-pub fn Narrator.finish(edit self, last_line: Str) {
-  @unsaid.add("{last_line}\n")
+pub fn Narrator.finish(edit self, last_line: Str) -> Delivery {
+  @output.add_line(last_line)
   @speak()
-  tasks.uncanceled(1s, () => @speak())
+  tasks.uncanceled(2s, () => @speak())
+  @output.delivery()
 }
 
 // Takes all of a round's troubles, and reports those that have begun or ended.
