@@ -68,6 +68,47 @@ test "a file that spells a player in two ways is neither checked, shown nor run"
   })
 }
 
+test "a file in which a feeder fills two places is neither checked, shown nor run" {
+  command = each("check", "status", "run")
+  qualifiers: List<Fixture> = [singles("Q1", "Ann", "Bea"), singles("Q2", "Cat", "Dee")]
+  pairs: List<Fixture> = [doubles("DQ", "Ann/Bea", "Cat/Dee"), doubles("D1", ">DQ", "Eve/Fay")]
+  round_robin = [
+    singles("R1", ">Q1", "Eve"),
+    singles("R2", ">Q2", "Fay"),
+    singles("R3", ">Q2", ">Q1"),
+  ]
+  (matches, message) = each(
+    (
+      qualifiers + [singles("SF1", ">Q1", "Eve"), singles("SF2", ">Q1", "Fay")],
+      "the winner of Q1 has places in both SF1 and SF2",
+    ),
+    (
+      pairs + [singles("S", "Gil", "Hal"), doubles("D2", "Ivy/Joy", ">DQ")],
+      "the winner of DQ has places in both D1 and D2",
+    ),
+    (qualifiers + round_robin, "the winner of Q2 has places in both R2 and R3"),
+  )
+  at_the_club(() => {
+    use_order(order_of(["A", "B"], matches))
+    expect run_command("{command} day.json") == failed_with(2, message)
+    expect not Peers.was_asked
+  })
+}
+
+test "check takes a ladder, and a round robin whose players are listed by name" {
+  matches = [
+    singles("Q1", "Ann", "Bea"),
+    singles("L1", ">Q1", "Cat"),
+    singles("L2", ">L1", "Dee"),
+    singles("R1", "Eve", "Fay"),
+    singles("R2", "Eve", "Gil"),
+    singles("R3", "Fay", "Gil"),
+  ]
+  at_the_club(() => {
+    expect check_sunday(matches) == CommandResult { stdout: "sun: 6 matches on 2 courts\n" }
+  })
+}
+
 test "the services have to be named" {
   scenarios.run(main, autostart: false, files: [("day.json", example)], () => {
     expect run_command("status day.json") == failed_with(2, "SCORING_URL isn't set")
