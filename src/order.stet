@@ -100,8 +100,22 @@ pub spec fn is_draw(matches: [Fixture]) -> Bool {
   }
 }
 
+// One win never earns two places, so whoever loses the next match isn't called on to another.
+pub spec fn has_one_place_per_win(matches: [Fixture]) -> Bool {
+  every rank, fixture in matches {
+    every at, side in fixture.sides {
+      if side is :winner_of(_) {
+        (at == 0 or fixture.sides[0] != side) and every earlier in 0..rank {
+          matches[earlier].sides[0] != side and matches[earlier].sides[1] != side
+        }
+      }
+    }
+  }
+}
+
 pub fn parse(source: [u8]) -> Order {
   claim if succeeds { is_playable(result) }
+  claim if succeeds { has_one_place_per_win(result.matches) }
 
   order = json.decode_strict<Order>(source)
   check_courts(order.courts)
