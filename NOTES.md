@@ -20,6 +20,7 @@
 14. No doubles is started while one of its players has a place in a higher-ranked singles with no result.
 15. Rule 14 changes no call and no line for a file that lists nobody for both singles and doubles.
 16. `run` exits with 0 only if all of its standard output was written. No line is repeated or run into another.
+17. A file in which one feeder fills two places is never run.
 
 ## Other rules
 - A match overtakes a higher-ranked one that isn't ready, whose start time hasn't come, or that can have none of its courts. That holds even if the two share a player, whose higher-ranked match then waits longer, perhaps past its start time, unless a doubles would be overtaking a singles (rule 14).
@@ -48,4 +49,5 @@
 - The minute that `as_of` may stand runs from the first reply that had it, even one that was refused for a missing court or a malformed result, but not one that came late or couldn't be read at all. Time that the worker spent frozen or its machine asleep counts, and so does putting its date forward. Results that come while the clock is stopped aren't shown until it moves.
 - A scoreboard whose `as_of` is before the last one's is ignored. If the scoring service's clock is put back a long way, start the worker again.
 - A file is refused if it has an unknown field, no court, a repeated court or match, a feeder of the other kind, someone who could have two places in one match, or two courts whose names differ only in case, spacing or invisible characters.
+- A feeder that fills two places is reported only if the file has no other mistake. The first repeat is named, by rank and then side.
 - What people type for an apostrophe or a hyphen counts as punctuation in a player's name, as in O`Neil, O´Neil and Kaʻiulani. Other symbols, such as +, tell names apart.

@@ -29,6 +29,8 @@ It saves nothing, so to carry on, or to take up an edited file, start it again.
 ## The order of play
 example/day.json shows every field that a file needs. List `courts` in order of preference, and `matches` in order of rank. A side is either its `players` or the `winner_of` an earlier match. `day` has to be new each day.
 
+A file is refused if two matches have the same feeder. **In a round robin, list a qualifier by name** in each of their matches.
+
 Players are told apart by name, so a file is refused if two names differ only in case, spacing, invisible characters, punctuation or accents on Latin letters, as José and Jose do. Marks in other scripts still tell names apart. So do letters that Unicode doesn't split into a plain letter and an accent, such as Ł, ø, đ and æ: Łukasz and Lukasz are two players.
 
 The highest-ranked match that's ready gets the first court that's open and empty, of those that it may have.
@@ -112,7 +114,7 @@ A match's line ends with any of these, in this order. They never change a call.
 - Once the worker's record shows that an `as_of` has stood for over 60 seconds, nobody is called until a later one comes (src/pulse.stet). That the record is kept from one round to the next is only tested.
 - A call that was sent stays on the unconfirmed list until it's known which call has its number. When the worker stops, it writes a line to standard error for each call on that list, and fails if there are any.
 - The day is declared over only if every match has a result.
-- The worker only runs a file that has a court, unique match ids, sides of the right size, each feeder listed earlier and of the same kind, no list that's empty or has an unknown court, and no `keep_from` without a list (src/order.stet).
+- The worker only runs a file that has a court, unique match ids, sides of the right size, each feeder listed earlier, of the same kind and filling just one place, no list that's empty or has an unknown court, and no `keep_from` without a list (src/order.stet).
 
 ## Where the proofs stop
 - They start from the file and the replies as the worker has read them. The reading is only tested, including that each match gets its own result, and that results for matches outside the file are passed over.

@@ -46,6 +46,7 @@ pub type Mistake =
   | wrong_side_size(id: Name, kind: Kind)
   | feeder_not_earlier(id: Name, feeder: Name)
   | feeder_of_other_kind(id: Name, feeder: Name)
+  | repeated_feeder(feeder: Name, first: Name, second: Name)
   | player_twice(id: Name, player: Name)
   | two_spellings(Name, Name)
   | empty_list(Name)
@@ -62,6 +63,8 @@ pub Mistake is Shown {
       :wrong_side_size(id, kind) => "{id} is {kind.name}, so each side needs {kind.players_per_side.with_noun("player", "players")}"
       :feeder_not_earlier(id, feeder) => "{id} waits on {feeder}, which isn't listed before it"
       :feeder_of_other_kind(id, feeder) => "{id} and its feeder {feeder} mix singles and doubles"
+      :repeated_feeder(feeder, first, second) =>
+        "the winner of {feeder} has places in both {first} and {second}"
       :player_twice(id, player) => "{player} could have two places in {id}"
       :two_spellings(first, second) => "\"{first}\" and \"{second}\" look like the same player"
       :empty_list(id) => "{id}'s list of courts is empty"
@@ -122,6 +125,7 @@ pub fn parse(source: [u8]) -> Order {
   check_spellings(order.matches)
   check_draw(order.matches)
   for fixture in order.matches { check_list(fixture, order.courts) }
+  check_feeders(order.matches)
   order
 }
 
@@ -239,6 +243,28 @@ fn candidates(fixture: Fixture, side: Side, earlier: Map<Name, Field>) -> List<N
       field = earlier.get(feeder) else fail Mistake.feeder_not_earlier(fixture.id, feeder)
       if field.kind != fixture.kind { fail Mistake.feeder_of_other_kind(fixture.id, feeder) }
       field.players.keys()
+    }
+  }
+}
+
+fn check_feeders(matches: [Fixture]) {
+  claim if succeeds { has_one_place_per_win(matches) }
+
+  var next_matches = Map<Name, Name>()
+  for rank, fixture in matches {
+    invariant every at in 0..rank {
+      every side in matches[at].sides {
+        if side is :winner_of(feeder) { next_matches.has(feeder) }
+      }
+    }
+
+    for side in fixture.sides {
+      :winner_of(feeder) = side else continue
+      if next_matches.get(feeder) is some(first) {
+        fail Mistake.repeated_feeder(feeder, first, fixture.id)
+      }
+
+      next_matches[feeder] = fixture.id
     }
   }
 }

@@ -38,6 +38,8 @@ test "nobody can have two places in a match, whoever wins its feeders" {
   expect draw_complaint([doubles("M1", "Ann/Ann", "Bea/Cat")]) == "Ann could have two places in M1"
   chain = [singles("M1", "Ann", "Bea"), singles("M2", ">M1", "Cat"), singles("M3", "Bea", ">M2")]
   expect draw_complaint(chain) == "Bea could have two places in M3"
+  expect draw_complaint([chain[0], singles("M2", ">M1", ">M1")])
+    == "Ann could have two places in M2"
 }
 
 test "a match's list has each of its courts once, spelled just as the file has it" {
