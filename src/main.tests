@@ -677,6 +677,35 @@ test "a start time on the wrong day is shown, and keeps its court idle until the
   })
 }
 
+test "a rest has its date if it ends on another local day than the scoreboard's" {
+  (time_zone, mistyped, late, at_midnight) = each(
+    ("UTC", "2027-06-13 12:00", "2027-06-13 00:30", "00:30"),
+    ("EET-2", "2027-06-13 14:00", "02:30", "02:30"),
+  )
+  resting = "M2: waiting for Ann, who rests until"
+  at_the_club_in(time_zone, () => {
+    use_order(order_of(["A"], [singles("M1", "Ann", "Bea"), singles("M2", "Ann", "Cat")]))
+    runner = start_command("run day.json")
+    poll_at("10:00:00")
+    Peers.finish("M1", 1, utc("11:00:00") + 24h)
+    poll_at("11:00:00")
+    expect_lines(runner.stdout(), ["{resting} {mistyped}"])
+
+    Peers.finish("M1", 1, utc("23:30:00"))
+    poll_at("23:40:00")
+    expect_lines(runner.stdout(), ["{resting} {late}"])
+
+    Peers.hold_clock(utc("00:00:00") + 24h)
+    wait(10s)
+    expect_lines(runner.stdout(), ["{resting} {at_midnight}"])
+    expect Peers.heard() == "start M1 on A"
+
+    Peers.hold_clock(utc("00:30:00") + 24h)
+    wait(10s)
+    expect Peers.heard() == "start M1 on A, start M2 on A"
+  })
+}
+
 // ## Singles before doubles
 
 fn semi_finalists_in_doubles() -> List<Fixture> {
