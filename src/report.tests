@@ -1,3 +1,5 @@
+import time
+import zone
 import ./order { Fixture }
 import ./samples { at_minute, doubles, dry_board, finish, first_call, order_of, rain_on, singles }
 
@@ -77,4 +79,29 @@ test "any start time can be shown, and has its date unless that's today's" (star
   line = lines(Day(play, [], dry_board(play)))[0]
   expect line.starts_with("M1: waiting for its start time, ") == (start > at_minute(0))
   expect line.contains("-") == (start >= at_minute(24 * 60))
+}
+
+type Minute = Int where 0 <= it < 3 * 24 * 60
+
+// The referee takes a time with no date to be on the scoreboard's local day.
+test "whatever a match waits until, the referee reads its line as that moment" (
+  now: Minute,
+  wait: Minute,
+) {
+  (rule, offset) = each(("UTC0", "Z"), ("JST-9", "+09:00"), ("NST3:30", "-03:30"))
+  local = zone.parse_posix(rule) else panic("not a zone")
+  until = at_minute(now + 1 + wait)
+  later = Fixture { ..singles("M3", "Dee", "Eve"), not_before: until }
+  play = order_of(["A"], [singles("M1", "Ann", "Bea"), singles("M2", "Ann", "Cat"), later])
+  var board = dry_board(play)
+  board.as_of = until - 60m
+  finish(edit board, "M1", 1)
+  board.as_of = at_minute(now)
+  today = Day(play, [], board)
+  for standing in today.matches[1..] {
+    words = match_line(today, standing, local).words().map(word => Text(word))
+    [previous, clock] = words.last_items(2) else panic("the line is too short")
+    date = if previous.contains("-") { previous } else { "{local.to_local(board.as_of).date}" }
+    expect time.parse("{date}T{clock}:00{offset}") == until
+  }
 }
