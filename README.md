@@ -12,7 +12,7 @@ Build it with `stet build`. To watch a made-up day go by in a few seconds:
     tmp/main run example/day.json --poll 200ms  # calls the matches; the default is 5s
     kill $!
 
-`run` prints a line in local time whenever something changes, such as `11:35 D: waiting for Bea, who rests until 12:35`. A request times out after 5 seconds. While either service fails, the worker says so on standard error, calls nobody, and tries again at each poll.
+`run` prints a line in local time whenever something changes, such as `11:35 D: waiting for Bea, who rests until 12:35`. In `run` and `status`, a rest that ends on another local day than the scoreboard's has its date, as in `who rests until 2027-06-13 12:00`. A request times out after 5 seconds. While either service fails, the worker says so on standard error, calls nobody, and tries again at each poll.
 
 It ends when every match has a result, or at Ctrl-C, SIGTERM or SIGHUP, and then lists any call that was sent but never confirmed. If standard error is paused, as after Ctrl-S, it waits to list them, however long that takes, and calls nobody meanwhile. A second Ctrl-C ends that wait, and a closed terminal or pipe isn't waited for. It also waits to say that a service failed or output was lost. If only standard output is paused, it leaves within 10 seconds of the signal. That output may then break off, so use `status` to see the latest calls.
 
@@ -77,7 +77,7 @@ A match's line ends with any of these, in this order. They never change a call.
      "courts": {"Centre": {"is_open": true, "stoppages": 1}, "Court 2": {"is_open": false, "stoppages": 2}},
      "results": {"SF1": {"winner": 1, "ended_at": "2027-06-12T11:34:10Z", "is_walkover": false}}}
 
-`stoppages` goes up each time that a court closes, so even a shower between two polls is noticed. It must never go down. `winner` is side 1 or 2. `is_walkover` means that there was no play, and may be left out. Results for matches that aren't in the file are ignored, whatever they hold. Rest is measured from `ended_at` to `as_of`, and never by the worker's clock.
+`stoppages` goes up each time that a court closes, so even a shower between two polls is noticed. It must never go down. `winner` is side 1 or 2. `is_walkover` means that there was no play, and may be left out. Results for matches that aren't in the file are ignored, whatever they hold. Rest is measured from `ended_at` to `as_of`, and never by the worker's clock. `ended_at` is believed, however early or late it is.
 
 **Scorers: to correct a result, replace it, and don't take it down.** A match with no result counts as unfinished again, so its players may be called back to it.
 

@@ -598,9 +598,10 @@ fn finals_day() -> Order {
 }
 
 // The worker's next polls have just this `as_of`.
-fn poll_at(clock: Str) {
-  set_clock(clock)
-  Peers.hold_clock(utc(clock))
+fn poll_at(clock: Str, days_later: Int = 0) {
+  as_of = utc(clock) + 24h * days_later
+  move_clock(as_of - Clock.now())
+  Peers.hold_clock(as_of)
   wait(10s)
 }
 
@@ -695,13 +696,11 @@ test "a rest has its date if it ends on another local day than the scoreboard's"
     poll_at("23:40:00")
     expect_lines(runner.stdout(), ["{resting} {late}"])
 
-    Peers.hold_clock(utc("00:00:00") + 24h)
-    wait(10s)
+    poll_at("00:00:00", days_later: 1)
     expect_lines(runner.stdout(), ["{resting} {at_midnight}"])
     expect Peers.heard() == "start M1 on A"
 
-    Peers.hold_clock(utc("00:30:00") + 24h)
-    wait(10s)
+    poll_at("00:30:00", days_later: 1)
     expect Peers.heard() == "start M1 on A, start M2 on A"
   })
 }

@@ -85,8 +85,8 @@ fn hold_text(hold: Hold, standing: Standing, as_of: Moment, local: Zone) -> Text
     :feeder(id) => "the winner of {id}"
     :on_court(player, id) => "{player}, who is playing {id}"
     :singles_first(player, id) => "{player}, who has {id} to play first"
-    :resting(player, until) => "{player}, who rests until {clock_text(until, local)}"
-    :start_time(start) => "its start time, {start_text(start, as_of, local)}"
+    :resting(player, until) => "{player}, who rests until {moment_text(until, as_of, local)}"
+    :start_time(start) => "its start time, {moment_text(start, as_of, local)}"
     :suspended_first(id) => "{id}, which is suspended, to resume first"
     :no_court => courts_text(standing)
     :kept(court, id) => "{courts_text(standing)}, since {court} is kept for {id}"
@@ -98,8 +98,8 @@ fn courts_text(standing: Standing) -> Text {
 }
 
 // A time on another day has its date, so that a mistyped one is seen.
-fn start_text(start: Moment, as_of: Moment, local: Zone) -> Text {
-  (date, clock) = (local.to_local(start).date, clock_text(start, local))
+fn moment_text(moment: Moment, as_of: Moment, local: Zone) -> Text {
+  (date, clock) = (local.to_local(moment).date, clock_text(moment, local))
   if date == local.to_local(as_of).date { clock } else { "{date} {clock}" }
 }
 
