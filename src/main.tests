@@ -145,6 +145,16 @@ test "status says which service failed" {
   })
 }
 
+test "status gives up on a scoreboard that stalls after its headers, as if nothing had come" {
+  at_the_club(() => {
+    set_peer_behavior("scoring", Behavior { send_duration: 1h })
+    began = Clock.now()
+    expect run_command("status day.json")
+      == failed_with(3, "trouble with the scoring service: no response arrived in time")
+    expect 5s <= Clock.now() - began < 6s
+  })
+}
+
 test "a scoreboard's results have to be an object" {
   results = each("null", "[]")
   at_the_club(() => {
