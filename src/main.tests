@@ -1039,6 +1039,27 @@ fn set_announcing(behavior: Behavior) {
   set_peer_behavior("announcer", Behavior { ..behavior, path: "/days/riverside-saturday/calls/" })
 }
 
+test "every request that times out has the same reason, however far its reply had got" {
+  (peer, path, subject) = each(
+    ("scoring", "/", "the scoring service"),
+    ("announcer", "/days/riverside-saturday/calls?", "the announcer"),
+    ("announcer", "/days/riverside-saturday/calls/", "the announcer: SF1's call is unconfirmed"),
+  )
+  fault = each(
+    Behavior { response: :stall },
+    Behavior { delay: 6s },
+    Behavior { send_duration: 8s },
+    Behavior { send_duration: 1h },
+  )
+  at_the_club(() => {
+    set_peer_behavior(peer, Behavior { ..fault, path })
+    runner = start_command("run day.json")
+    wait(6s)
+    expect runner.stderr()
+      == "09:00 trouble with {subject}: no response arrived in time; will keep trying\n"
+  })
+}
+
 test "a call whose reply is lost, late or garbled is announced once" {
   fault =
     each(Behavior { delay: 20s }, Behavior { response: :late(12s) }, Behavior { body: "<html>" })
