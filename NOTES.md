@@ -42,6 +42,7 @@
 - A match whose result is withdrawn is unfinished again. So it holds its court and its players, and if that court has closed since it was called, they're called back.
 - If a feeder's result is withdrawn after the next match was called, the place stays with those who were called, so that match can still resume.
 - Nobody is called while the scoreboard lacks one of the file's courts, or while the announcer's list names a match or a court that the file doesn't have. So a court that has been used is taken out of play by closing it on the scoreboard.
+- A timeout while connecting is also `no response arrived in time`. A reply with an error status is reported as that error, even if its body then stalls.
 - A scoreboard is ignored if over 5 seconds have passed on the worker's clock since it was asked for, as after Ctrl-Z or a laptop's sleep.
 - While nobody takes its output, as after Ctrl-S, the worker waits at the next line that it prints. One call may still go out before that, and no more. It then carries on from a fresh scoreboard.
 - A closed pipe stops the worker, which ends quietly by SIGPIPE unless a call is in doubt or it had a stop signal too. A full disk doesn't stop it, and once there's room, printing carries on after a line break.

@@ -12,7 +12,7 @@ Build it with `stet build`. To watch a made-up day go by in a few seconds:
     tmp/main run example/day.json --poll 200ms  # calls the matches; the default is 5s
     kill $!
 
-`run` prints a line in local time whenever something changes, such as `11:35 D: waiting for Bea, who rests until 12:35`. In `run` and `status`, a rest that ends on another local day than the scoreboard's has its date, as in `who rests until 2027-06-13 12:00`. A request times out after 5 seconds. While either service fails, the worker says so on standard error, calls nobody, and tries again at each poll.
+`run` prints a line in local time whenever something changes, such as `11:35 D: waiting for Bea, who rests until 12:35`. In `run` and `status`, a rest that ends on another local day than the scoreboard's has its date, as in `who rests until 2027-06-13 12:00`. A request times out after 5 seconds, with `no response arrived in time`, even if its reply had begun. While either service fails, the worker says so on standard error, calls nobody, and tries again at each poll.
 
 It ends when every match has a result, or at Ctrl-C, SIGTERM or SIGHUP, and then lists any call that was sent but never confirmed. If standard error is paused, as after Ctrl-S, it waits to list them, however long that takes, and calls nobody meanwhile. A second Ctrl-C ends that wait, and a closed terminal or pipe isn't waited for. It also waits to say that a service failed or output was lost. If only standard output is paused, it leaves within 10 seconds of the signal. That output may then break off, so use `status` to see the latest calls.
 

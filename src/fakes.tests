@@ -20,6 +20,7 @@ pub fn Club.new(play: Order) -> Club { Club { play, board: samples.dry_board(pla
 pub Club is Peers {
   fn respond(edit self, request: PeerRequest) -> FakeResponse {
     expect request.header("cache-control") == "no-cache"  // A cached reply would be old news.
+    if request.route[0] == "GET" { expect request.header("accept") == "application/json" }
     @was_asked = true
     @board.as_of = request.at
     if request.route.get(2) != @play.day { return FakeResponse { status: 404 } }

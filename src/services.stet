@@ -25,7 +25,7 @@ fn client_for(url: Url) -> web.Client {
 // One request covers every court, so that a result is never seen without the rain that came first.
 pub fn Services.scoreboard(self, day_id: DayId) -> Bulletin {
   asked_at = Clock.now()
-  reply = @scoring.get_json<Bulletin>("/days/{day_id}/scoreboard")
+  reply = exchange<Bulletin>(@scoring, "/days/{day_id}/scoreboard", get_request())
 
   // The client's timeout misses time that the worker spent frozen, or that its machine slept.
   if Clock.now() - asked_at > timeout { fail error.other("its scoreboard was read too late") }
@@ -35,12 +35,27 @@ pub fn Services.scoreboard(self, day_id: DayId) -> Bulletin {
 data CallList is Json { calls: List<Call> }
 
 pub fn Services.calls_after(self, day_id: DayId, number: Int) -> List<Call> {
-  @announcer.get_json<CallList>("/days/{day_id}/calls?after={number}").calls
+  exchange<CallList>(@announcer, "/days/{day_id}/calls?after={number}", get_request()).calls
 }
 
 // Returns the call that was announced under this one's number. That's another if an earlier attempt
 // or another worker got there first. The announcer uses each number once, so repeating is safe.
 pub fn Services.announce(self, day_id: DayId, call: Call) -> Call {
   request = web.Request { method: "PUT", body: :json(json.encode(call)) }
-  @announcer.request("/days/{day_id}/calls/{call.number}", request).parse_json<Call>()
+  exchange<Call>(@announcer, "/days/{day_id}/calls/{call.number}", request)
+}
+
+fn get_request() -> web.Request {
+  web.Request { headers: [("accept", "application/json")], decompress: true }
+}
+
+fn exchange<T: Json + Owned>(service: web.Client, path: Url, request: web.Request) -> T {
+  answer = service.send(path, request)
+
+  // The client's own words for these name limits that aren't ours. A bad status speaks for itself.
+  if answer is :not_sent(:timed_out) | :truncated(200..=299, :timed_out | :stalled | :out_of_time) {
+    fail error.other("no response arrived in time")
+  }
+
+  answer.require_success(request).parse_json<T>()
 }
