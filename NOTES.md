@@ -1,7 +1,7 @@
 # Notes
 
 ## Open questions
-- Should a suspended doubles wait for a player's higher-ranked singles? It's taken that only a start waits, and a call back doesn't. An uncalled singles can't go on until the doubles has resumed (rule 3), and a suspended one can't have the court that the doubles left, so the two could wait on each other for good (rule 13). It only comes up if a result is corrected or withdrawn, or the file is edited, after the doubles was started.
+None.
 
 ## Rules that must always hold
 1. Nobody is called while they're on another court.
@@ -21,6 +21,7 @@
 15. Rule 14 changes no call and no line for a file that lists nobody for both singles and doubles.
 16. `run` exits with 0 only if all of its standard output was written. No line is repeated or run into another.
 17. A file in which one feeder fills two places is never run.
+18. A suspended doubles doesn't wait for a singles to be played first. Rule 14 holds only for a start, or the two could wait on each other for good.
 
 ## Other rules
 - A match overtakes a higher-ranked one that isn't ready, whose start time hasn't come, or that can have none of its courts. That holds even if the two share a player, whose higher-ranked match then waits longer, perhaps past its start time, unless a doubles would be overtaking a singles (rule 14).

@@ -31,7 +31,7 @@ example/day.json shows every field that a file needs. List `courts` in order of 
 
 A file is refused if two matches have the same feeder. **In a round robin, list a qualifier by name** in each of their matches.
 
-Players are told apart by name, so a file is refused if two names differ only in case, spacing, invisible characters, punctuation or accents on Latin letters, as José and Jose do. Marks in other scripts still tell names apart. So do letters that Unicode doesn't split into a plain letter and an accent, such as Ł, ø, đ and æ: Łukasz and Lukasz are two players.
+Players are told apart by name, so a file is refused if two names differ only in case, spacing, invisible characters, punctuation or accents on Latin letters, as José and Jose do. Marks in other scripts still tell names apart. So do letters that Unicode doesn't split into a plain letter and an accent, such as Ł, ø, đ and æ: Łukasz and Lukasz are two players. Names are also different players if they're in another order (Ann Lee, LEE Ann), have look-alike letters (a Latin A, a Cyrillic А), or are in Greek capitals that drop an accent (Σάκκαρη, ΣΑΚΚΑΡΗ).
 
 The highest-ranked match that's ready gets the first court that's open and empty, of those that it may have.
 
@@ -78,6 +78,8 @@ A match's line ends with any of these, in this order. They never change a call.
      "results": {"SF1": {"winner": 1, "ended_at": "2027-06-12T11:34:10Z", "is_walkover": false}}}
 
 `stoppages` goes up each time that a court closes, so even a shower between two polls is noticed. It must never go down. `winner` is side 1 or 2. `is_walkover` means that there was no play, and may be left out. Results for matches that aren't in the file are ignored, whatever they hold. Rest is measured from `ended_at` to `as_of`, and never by the worker's clock. `ended_at` is believed, however early or late it is.
+
+A result's id must be exactly the file's, spaces included, or it's ignored as someone else's. A null `is_walkover` in a result for one of the file's matches makes a scoreboard unusable. So does `results` that isn't an object, or a malformed court, even someone else's.
 
 **Scorers: to correct a result, replace it, and don't take it down.** A match with no result counts as unfinished again, so its players may be called back to it.
 

@@ -165,6 +165,15 @@ test "a scoreboard's results have to be an object" {
   })
 }
 
+test "a malformed court makes a scoreboard unusable, even if it's someone else's" {
+  at_the_club(() => {
+    body = Peers.board_json(Clock.now()).replace(`"courts":{`, `"courts":{"Z":null,`)
+    set_peer_behavior("scoring", Behavior { body })
+    refusal = run_command("status day.json")
+    expect refusal.exit_code == 3 and refusal.stderr.contains("courts")
+  })
+}
+
 test "a scoreboard has to list every court" {
   at_the_club(() => {
     write_file("day.json", example.replace("Court 2", "Court Two"))
@@ -177,6 +186,7 @@ test "a result for a match that isn't in the file is ignored, whatever it holds"
   (id, value) = each(
     ("X", `{"winner": 0}`),
     ("X", "null"),
+    ("SF1 ", `{"winner": 1, "ended_at": "2027-01-01T09:00:00Z"}`),
     ("sf1", `{"winner": 1, "winner": "\ud83d", "ended_at": 1e999}`),
     ("", "[".repeat(300) + "]".repeat(300)),
     ("\n", "7"),
@@ -211,6 +221,10 @@ test "a malformed result for a match in the file stops the calls, and the match 
     ([`{"winner": 0}`][..], "winner: must be 1 to 2"),
     ([`{"winner": 1}`][..], "ended_at: is needed"),
     (["null"][..], "is null"),
+    (
+      [`{"winner": 1, "ended_at": "2027-01-01T09:00:00Z", "is_walkover": null}`][..],
+      "is_walkover: is null",
+    ),
     ([`{"winner": 1, "ended_at": "2027-01-01T09:00:00Z"}`; 2][..], "appears twice"),
   )
   trouble = "trouble with the scoring service: its result for SF2 is malformed: {reason}"

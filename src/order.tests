@@ -113,6 +113,11 @@ test "digits and other scripts' marks tell players apart, and punctuation tells 
   expect complaint(json.encode(order_of(["1-2", "12", "Café", "Cafe"], matches))) == "none"
 }
 
+test "another order, a look-alike letter or Greek capitals with no accent make another player" {
+  (name, other) = each(("Ann Lee", "LEE Ann"), ("Ann", "\u{410}nn"), ("Σάκκαρη", "ΣΑΚΚΑΡΗ"))
+  expect draw_complaint([singles("M1", name, other)]) == "none"
+}
+
 // ## Every way to type a name
 
 // Each row has the ways to type one letter. I is the capital of both i and ı, so they share a row.
