@@ -317,7 +317,24 @@ def test_a_closed_pipe_alone_ends_the_worker_quietly():
         assert (worker.wait(), worker.stderr.read()) == (-signal.SIGPIPE, ""), worker.returncode
 
 
+def test_a_closed_pipe_doesnt_count_as_the_first_signal(stop):
+    pipe, terminal = Pipe(), Terminal()
+    os.close(pipe.near)
+    terminal.pause()
+    club = SilentClub(DAY)
+    with running(club, pipe, terminal) as worker:
+        wait_until(lambda: club.unanswered)
+        time.sleep(8)  # The call times out, and the worker finds the pipe closed.
+        worker.send_signal(stop)
+        time.sleep(1)
+        terminal.resume()
+        shown = terminal.read()
+        assert (worker.wait(), shown.splitlines().count(REPORT)) == (1, 1), (worker.returncode, shown)
+
+
 def cases():
+    for stop in SIGNALS:
+        yield test_a_closed_pipe_doesnt_count_as_the_first_signal, stop
     yield test_a_closed_pipe_alone_ends_the_worker_quietly,
     yield test_a_stop_that_loses_a_calls_line_exits_with_101,
     yield test_a_full_pipe_holds_the_beginning_of_what_a_reader_would_get,
