@@ -45,7 +45,7 @@ None.
 - Nobody is called while the scoreboard lacks one of the file's courts, or while the announcer's list names a match or a court that the file doesn't have. So a court that has been used is taken out of play by closing it on the scoreboard.
 - A timeout while connecting is also `no response arrived in time`. A reply with an error status is reported as that error, even if its body then stalls.
 - A scoreboard is ignored if over 5 seconds have passed on the worker's clock since it was asked for, as after Ctrl-Z or a laptop's sleep.
-- While nobody takes its output, as after Ctrl-S, the worker waits at the next line that it prints. One call may still go out before that, and no more. It then carries on from a fresh scoreboard.
+- While nobody takes its standard output, as after Ctrl-S, the worker waits at the next line that it prints. One call may still go out before that, and no more. It then carries on from a fresh scoreboard.
 - A closed pipe stops the worker, which ends quietly by SIGPIPE unless a call is in doubt or it had a stop signal too. A full disk doesn't stop it, and once there's room, printing carries on after a line break.
 - After a stop, paused standard output is waited for about 2 seconds. If a line breaks off there, nothing more is printed to it, and standard error gets a line break, in case the two share a terminal or a pipe.
 - The minute that `as_of` may stand runs from the first reply that had it, even one that was refused for a missing court or a malformed result, but not one that came late or couldn't be read at all. Time that the worker spent frozen or its machine asleep counts, and so does putting its date forward. Results that come while the clock is stopped aren't shown until it moves.

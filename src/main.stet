@@ -98,7 +98,10 @@ fn run(take view: Watch, local: Zone, poll: Duration) -> u8 {
   })
 
   // As with any command before `| head`, a closed pipe ends it by that signal.
-  if received is some(:pipe) and exit_code != 1 { Signals.exit_with_signal(:pipe) }
+  if exit_code == 101 and voice.is_pipe_closed() and received is none | some(:pipe) {
+    Signals.exit_with_signal(:pipe)
+  }
+
   exit_code
 }
 

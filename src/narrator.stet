@@ -56,6 +56,8 @@ fn Narrator.note_line(edit self, stamp: Str, subject: Subject, line: Text) {
 // Prints what was noted. Unlike an ordinary print, it gives way to a stop if nobody is reading.
 pub fn Narrator.speak(edit self) { @output.flush() }
 
+pub fn Narrator.is_pipe_closed(self) -> Bool { @output.delivery() is :pipe_closed }
+
 // After a stop, the last lines only wait a moment for their reader.
 pub fn Narrator.finish(edit self, last_line: Str) -> Delivery {
   @output.add_line(last_line)

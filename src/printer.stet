@@ -36,7 +36,6 @@ pub fn Printer.flush(edit self) {
       }
       :failed(reason) => {
         @so_far = if reason is :closed { :pipe_closed } else { :lost }
-        if reason is :closed { Stdout.write("\n") }  // This fails too, which stops the worker.
 
         // A full disk may have taken part of the line, and may have room for later ones.
         @unwritten = Deque()

@@ -13,7 +13,7 @@ type Next = carry_on | pause | finish
 
 pub type Ending = day_over | stopped
 
-// Returns when every match has a result, or when it's canceled.
+// Returns when every match has a result, when it's canceled, or when its output's pipe is closed.
 pub fn run(edit view: Watch, edit voice: Narrator, poll: Duration) -> Ending {
   claim accounts_for_all_sent(view)
   claim result is :stopped or last round returned :finish
@@ -22,6 +22,7 @@ pub fn run(edit view: Watch, edit voice: Narrator, poll: Duration) -> Ending {
     invariant accounts_for_all_sent(view)
 
     match round(edit view, edit voice) {
+      :carry_on | :pause if voice.is_pipe_closed() => break
       :carry_on => {}
       :pause => _ = tasks.sleep(poll)
       :finish => return :day_over

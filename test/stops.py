@@ -332,7 +332,15 @@ def test_a_closed_pipe_doesnt_count_as_the_first_signal(stop):
         assert (worker.wait(), shown.splitlines().count(REPORT)) == (1, 1), (worker.returncode, shown)
 
 
+def test_a_closed_pipe_isnt_waited_for_with_a_call_in_doubt():
+    pipe = Pipe()
+    os.close(pipe.near)
+    with running(DeafClub(DAY), pipe, pipe) as worker:
+        assert worker.wait() == 1, worker.returncode
+
+
 def cases():
+    yield test_a_closed_pipe_isnt_waited_for_with_a_call_in_doubt,
     for stop in SIGNALS:
         yield test_a_closed_pipe_doesnt_count_as_the_first_signal, stop
     yield test_a_closed_pipe_alone_ends_the_worker_quietly,
