@@ -114,7 +114,8 @@ A result's id must be exactly the file's, spaces included, or it's ignored as so
 - A round prints nothing before its call is sent, so paused output can't delay a call that's been chosen. It does hold up the next round, and so every later call.
 - Only the announcer's replies go into the worker's list of calls. A scoreboard that comes in time is accepted if its clock hasn't stopped, its results can be read, it has every court, and it is no older than the last. Any other is refused.
 - Once the worker's record shows that an `as_of` has stood for over 60 seconds, nobody is called until a later one comes (src/pulse.stet). That the record is kept from one round to the next is only tested.
-- A call that was sent stays on the unconfirmed list until it's known which call has its number. When the worker stops, it writes a line to standard error for each call on that list, and fails if there are any.
+- A call that was sent stays on the unconfirmed list until it's known which call has its number. When the worker stops, it writes a line to standard error for each call on that list, and chooses exit code 1 just if there are any. It sets no deadline for stopping after a signal.
+- `run` chooses exit code 0 only if its record of standard output says that every line was written. That the record is right is only tested.
 - The day is declared over only if every match has a result.
 - The worker only runs a file that has a court, unique match ids, sides of the right size, each feeder listed earlier, of the same kind and filling just one place, no list that's empty or has an unknown court, and no `keep_from` without a list (src/order.stet).
 
@@ -131,7 +132,7 @@ A result's id must be exactly the file's, spaces included, or it's ignored as so
 - That retries, restarts and a second worker call no match twice, against fake services with injected faults.
 - The requests, their JSON and their timeouts, and ignoring a scoreboard that's read late.
 - Which warnings a match's line has, against a model referee's over drawn days of corrections.
-- Stopping at a signal, even while standard output is paused.
+- Stopping at a signal, with either output paused or closed, and that no line is then repeated or run into another. test/stops.py tries that on real terminals and pipes.
 - The file's other checks, such as two spellings of a name, two places in one match or a court that's on a list twice, how its times are read, and that a good file is accepted.
 - The exit codes, and the wording of all that's printed, including the unconfirmed calls and why a match waits, such as which singles and which player a doubles names.
 

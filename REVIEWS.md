@@ -1,4 +1,5 @@
 # Reviews
+The bugs below have since been fixed, and the owner has settled the questions. README.md and NOTES.md say what holds today.
 
 ## 2027-01-06, at 88e519c
 A second review of the same code, which looked where the one below didn't. Two small bugs were found, both in stopping while output is paused. Neither is the bug below, which is still open. No wrong call was found.
