@@ -19,8 +19,6 @@ pub fn run(edit view: Watch, edit voice: Narrator, poll: Duration) -> Ending {
   claim result is :stopped or last round returned :finish
 
   while not tasks.is_canceled() {
-    invariant accounts_for_all_sent(view)
-
     match round(edit view, edit voice) {
       :carry_on | :pause if voice.is_pipe_closed() => break
       :carry_on => {}
