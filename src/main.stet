@@ -48,6 +48,16 @@ claim never uses Ledger.record except [Watch.announce, Watch.read_calls]
 // No stop has a deadline, at which the worker would be killed with its report unwritten.
 claim before sockets.until_signal(_, grace, _) { grace == forever }
 
+// How a command ended. README.md lists the codes.
+table Exit      | code: u8 {
+  success       | 0
+  call_in_doubt | 1
+  bad_input     | 2
+  no_answer     | 3
+  output_lost   | 101
+  pipe_closed   | 101
+}
+
 type Failure = bad_input(Text) | no_answer(Text)
 
 fn read_order(file: cli.File) -> Order {
@@ -77,14 +87,15 @@ fn status(take view: Watch, local: Zone) {
   for standing in today.matches { Console.print(report.match_line(today, standing, local)) }
 }
 
-fn run(take view: Watch, local: Zone, poll: Duration) -> u8 {
+fn run(take view: Watch, local: Zone, poll: Duration) -> Exit {
   // However the worker ends, each call that it leaves in doubt is printed, and it exits with 1.
   claim any worker.run(ended, _, _) returned _ {
-    is_reported(ended.ledger.unconfirmed) and (result != 1) == ended.ledger.unconfirmed.is_empty()
+    is_reported(ended.ledger.unconfirmed)
+      and (result.code != 1) == ended.ledger.unconfirmed.is_empty()
   }
 
   // It exits with 0 only if the narrator's last word is that all of its lines were written.
-  claim if result == 0 { last Narrator.finish returned :whole }
+  claim if result.code == 0 { last Narrator.finish returned :whole }
 
   // An ordinary print that nobody reads would keep a stop from being noticed.
   claim never uses Console.print except [Narrator.speak]
@@ -92,21 +103,18 @@ fn run(take view: Watch, local: Zone, poll: Duration) -> u8 {
   var voice = Narrator(local)
 
   // The report is made inside, where a repeated SIGTERM or a closed pipe can't cut it off.
-  (exit_code, received) = sockets.until_signal([:int, :term, :hup], forever, () => {
+  (exit, received) = sockets.until_signal([:int, :term, :hup], forever, () => {
     ending = worker.run(edit view, edit voice, poll)
     sign_off(edit voice, ending, view.ledger.unconfirmed)
   })
 
-  // As with any command before `| head`, a closed pipe ends it by that signal.
-  if exit_code == 101 and voice.is_pipe_closed() and received is none | some(:pipe) {
-    Signals.exit_with_signal(:pipe)
-  }
-
-  exit_code
+  // As with any command before `| head`, a closed pipe ends it by that signal, unless another came.
+  if exit is :pipe_closed and received is none | some(:pipe) { Signals.exit_with_signal(:pipe) }
+  exit
 }
 
-// Returns the exit code. It waits for as long as standard error is paused.
-fn sign_off(edit voice: Narrator, ending: worker.Ending, unconfirmed: [Call]) -> u8 {
+// Reports the calls in doubt, or else any lost output. It waits while standard error is paused.
+fn sign_off(edit voice: Narrator, ending: worker.Ending, unconfirmed: [Call]) -> Exit {
   claim is_reported(unconfirmed)
 
   for call in unconfirmed { io.print_error(report.unconfirmed_line(call)) }
@@ -117,21 +125,24 @@ fn sign_off(edit voice: Narrator, ending: worker.Ending, unconfirmed: [Call]) ->
 
   if not unconfirmed.is_empty() {
     io.print_error("order-of-play: the announcer didn't confirm every call")
-    return 1
+    return :call_in_doubt
   }
 
-  if delivery is :lost {
-    io.print_error("The program couldn't write its standard output.")
+  match delivery {
+    :whole => :success
+    :pipe_closed => :pipe_closed
+    :lost => {
+      io.print_error("The program couldn't write its standard output.")
+      :output_lost
+    }
   }
-
-  if delivery is :whole { 0 } else { 101 }
 }
 
 spec fn is_reported(calls: [Call]) -> Bool {
   every call in calls { io.print_error(report.unconfirmed_line(call)) called }
 }
 
-fn perform(command: Command) -> u8 {
+fn perform(command: Command) -> Exit {
   // The pool is quiet because each failure is reported in the referee's terms.
   with Http = client.new_pool(quiet: true) {
     match command {
@@ -141,17 +152,17 @@ fn perform(command: Command) -> u8 {
     }
   }
 
-  0
+  :success
 }
 
 fn main() -> u8 {
   command = cli.read<Command>("order-of-play") catch e { return cli.report(e) }
-  perform(command) catch failure {
-    (exit_code, message) = match failure {
-      :bad_input(message) => (u8(2), message)
-      :no_answer(message) => (u8(3), message)
+  perform(command).code catch failure {
+    (exit, message) = match failure {
+      :bad_input(message) => (Exit.bad_input, message)
+      :no_answer(message) => (Exit.no_answer, message)
     }
 
-    io.report(exit_code, "order-of-play: {system.unquoted_line(message)}")
+    io.report(exit.code, "order-of-play: {system.unquoted_line(message)}")
   }
 }
