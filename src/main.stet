@@ -12,6 +12,7 @@ import ./day { Call }
 import ./ledger { Ledger }
 import ./narrator { Narrator }
 import ./order { Order }
+import ./printer { Printer }
 import ./report
 import ./schedule
 import ./services { Services }
@@ -98,7 +99,7 @@ fn run(take view: Watch, local: Zone, poll: Duration) -> Exit {
   claim if result.code == 0 { last Narrator.finish returned :whole }
 
   // An ordinary print that nobody reads would keep a stop from being noticed.
-  claim never uses Console.print except [Narrator.speak]
+  claim never uses Console.print except [Printer.flush]
 
   var voice = Narrator(local)
 

@@ -1,6 +1,5 @@
 // The running commentary: a line for the referee whenever something changes.
 import io
-import tasks
 import zone { Zone }
 import ./day { Day, Standing }
 import ./order { Name }
@@ -58,12 +57,9 @@ pub fn Narrator.speak(edit self) { @output.flush() }
 
 pub fn Narrator.is_pipe_closed(self) -> Bool { @output.delivery() is :pipe_closed }
 
-// After a stop, the last lines only wait a moment for their reader.
 pub fn Narrator.finish(edit self, last_line: Str) -> Delivery {
   @output.add_line(last_line)
-  @speak()
-  tasks.uncanceled(2s, () => @speak())
-  @output.delivery()
+  @output.finish()
 }
 
 // Takes all of a round's troubles, and reports those that have begun or ended.
