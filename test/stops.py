@@ -1,51 +1,25 @@
 #!/usr/bin/env python3
 # Stops the built program, $PROGRAM, while real terminals and pipes hold up its output. The cases
 # spend their time waiting, so many run at once.
-import concurrent.futures
 import contextlib
-import fcntl
 import itertools
-import json
 import os
-import pathlib
-import pty
 import random
 import re
 import select
 import signal
 import subprocess
 import sys
-import tempfile
-import termios
-import threading
 import time
-import traceback
 
-EXAMPLE = pathlib.Path(__file__).resolve().parent.parent / "example"
 sys.dont_write_bytecode = True
-sys.path.insert(0, str(EXAMPLE))
-import services
+from harness import DAY, SIGNALS, Pipe, StillClub, Terminal, run_cases, running, services, wait_until
 
-DAY = json.loads((EXAMPLE / "day.json").read_text())
 REPORT = "unconfirmed: SF1 may have been called to Centre (Ann v Bea), as call 1"
 STOPPED = "Stopped. Run the same command to carry on."
-SIGNALS = (signal.SIGINT, signal.SIGTERM, signal.SIGHUP)
 
 
-class Club(services.Club):
-    """Its scoreboard changes only when a test says so."""
-
-    def __init__(self, order):
-        super().__init__(order["courts"])
-        self.order = order
-        self.court = {"is_open": True, "stoppages": 0}
-
-    def scoreboard(self):
-        courts = {name: self.court for name in self.courts}
-        return {"as_of": services.timestamp(self.minute), "courts": courts, "results": self.results}
-
-
-class SilentClub(Club):
+class SilentClub(StillClub):
     """Takes each call, and doesn't reply before the worker has given up."""
 
     def __init__(self, order):
@@ -58,78 +32,32 @@ class SilentClub(Club):
         raise ConnectionError
 
 
-class Output:
-    """The worker writes to `far`, and the test reads from `near`."""
+class DeafClub(StillClub):
+    """Hangs up on every call."""
 
-    def read(self, until=lambda data: False):
-        """Takes all that comes, until it has enough or the worker has gone."""
-        data = b""
-        with contextlib.suppress(OSError):  # That's how a terminal ends.
-            while not until(data) and (chunk := os.read(self.near, 65536)):
-                data += chunk
-        return data.decode().replace("\r\n", "\n")
+    def announce(self, call):
+        raise ConnectionError
 
 
-class Terminal(Output):
-    def __init__(self):
-        self.near, self.far = pty.openpty()
+class ShoweryClub(StillClub):
+    """Closes or reopens its courts at every fourth poll, so each run prints the same lines."""
 
-    def pause(self):
-        os.write(self.near, termios.tcgetattr(self.near)[6][termios.VSTOP])
-        time.sleep(0.2)
-
-    def resume(self):
-        os.write(self.near, termios.tcgetattr(self.near)[6][termios.VSTART])
+    def scoreboard(self):
+        changes = self.polls // 4
+        self.states = dict.fromkeys(self.courts, {"is_open": changes % 2 == 0, "stoppages": (changes + 1) // 2})
+        return super().scoreboard()
 
 
-class Pipe(Output):
-    def __init__(self):
-        self.near, self.far = os.pipe()
-        fcntl.fcntl(self.far, fcntl.F_SETPIPE_SZ, 65536)
+class FailingClub(StillClub):
+    """Hangs up on each request for the scoreboard, once a test says that it's down."""
 
-    def writer(self):
-        return open(os.open(f"/proc/self/fd/{self.near}", os.O_WRONLY | os.O_NONBLOCK), "wb", buffering=0)
+    is_down, failures = False, 0
 
-    def is_full(self):
-        with self.writer() as writer:
-            return not select.select([], [writer], [], 0)[1]
-
-    def pause(self):
-        """Fills it with blank lines."""
-        with self.writer() as writer:
-            while writer.write(b"\n" * 4096) or writer.write(b"\n"):
-                pass
-
-    def resume(self):
-        pass  # Reading it does that.
-
-
-@contextlib.contextmanager
-def running(club, stdout, stderr=None):
-    """Yields the worker. With no `stderr`, that's a pipe of its own that's never full."""
-    url = f"http://127.0.0.1:{services.serve(club, 0).server_port}"
-    with tempfile.NamedTemporaryFile("w", dir=".", delete=False) as file:
-        json.dump(club.order, file)
-    worker = subprocess.Popen(
-        [os.environ["PROGRAM"], "run", file.name, "--poll", "200ms"],
-        env={**os.environ, "SCORING_URL": url, "ANNOUNCER_URL": url, "TZ": "UTC"},
-        stdout=stdout.far, stderr=stderr.far if stderr else subprocess.PIPE, text=True)
-    for output in {stdout, stderr} - {None}:
-        os.close(output.far)
-    watchdog = threading.Timer(90, worker.kill)
-    watchdog.start()
-    try:
-        yield worker
-    finally:
-        watchdog.cancel()
-        worker.kill()
-
-
-def wait_until(condition):
-    deadline = time.monotonic() + 60
-    while not condition():
-        assert time.monotonic() < deadline, "it never happened"
-        time.sleep(0.02)
+    def scoreboard(self):
+        if self.is_down:
+            self.failures += 1
+            raise ConnectionError
+        return super().scoreboard()
 
 
 def test_a_stop_on_a_paused_terminal_waits_to_report_the_call():
@@ -180,7 +108,7 @@ def test_closing_the_output_ends_the_wait(*setting):
 
 
 def test_a_stop_that_loses_a_calls_line_exits_with_101():
-    club, terminal = Club(DAY), Terminal()
+    club, terminal = StillClub(DAY), Terminal()
     with running(club, terminal) as worker:
         terminal.read(until=lambda data: b"who is playing SF1\r\n" in data)
         terminal.pause()
@@ -200,18 +128,6 @@ def day_of_singles(size):
     return {**DAY, "courts": ["A", "B"], "matches": matches}
 
 
-class ShoweryClub(Club):
-    """Closes or reopens its courts at every fourth poll, so each run prints the same lines."""
-
-    polls = 0
-
-    def scoreboard(self):
-        changes = self.polls // 4
-        self.polls += 1
-        self.court = {"is_open": changes % 2 == 0, "stoppages": (changes + 1) // 2}
-        return super().scoreboard()
-
-
 def test_a_full_pipe_holds_the_beginning_of_what_a_reader_would_get():
     order, read, unread = day_of_singles(300), Pipe(), Pipe()
     with running(ShoweryClub(order), read):
@@ -223,16 +139,6 @@ def test_a_full_pipe_holds_the_beginning_of_what_a_reader_would_get():
         assert worker.wait(10) == 101, worker.returncode
         held = unread.read()
         assert whole.startswith(held), held[-200:]
-
-
-class FailingClub(Club):
-    is_down, failures = False, 0
-
-    def scoreboard(self):
-        if self.is_down:
-            self.failures += 1
-            raise ConnectionError
-        return super().scoreboard()
 
 
 def test_a_stop_waits_for_a_paused_warning():
@@ -248,11 +154,6 @@ def test_a_stop_waits_for_a_paused_warning():
         terminal.resume()
         shown = terminal.read()
         assert (worker.wait(), shown.splitlines()[1:]) == (0, [STOPPED]), (worker.returncode, shown)
-
-
-class DeafClub(Club):
-    def announce(self, call):
-        raise ConnectionError
 
 
 MESSAGES = re.compile(
@@ -302,7 +203,7 @@ def test_a_drawn_stop_garbles_nothing_and_has_the_right_exit_code(kind, is_share
 
 def test_a_stop_after_the_reader_has_gone_exits_with_101(kind, stop):
     output = kind()
-    with running(Club(DAY), output) as worker:
+    with running(StillClub(DAY), output) as worker:
         output.read(until=lambda data: re.search(rb"who is playing SF1\r?\n", data))
         os.close(output.near)
         worker.send_signal(stop)
@@ -358,19 +259,5 @@ def cases():
         yield test_a_drawn_stop_garbles_nothing_and_has_the_right_exit_code, *setting, seed
 
 
-def passes(case):
-    test, *arguments = case
-    try:
-        test(*arguments)
-    except Exception:
-        print(f"FAILED {test.__name__}{arguments}\n{traceback.format_exc()}", file=sys.stderr)
-        return False
-    return True
-
-
 if __name__ == "__main__":
-    # A worker would inherit a signal that's ignored here, as under nohup or after a script's `&`.
-    for number in SIGNALS:
-        signal.signal(number, signal.SIG_DFL)
-    with concurrent.futures.ThreadPoolExecutor(48) as pool:
-        sys.exit(not all(list(pool.map(passes, cases()))))
+    run_cases(cases(), at_once=48)
