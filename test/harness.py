@@ -92,16 +92,22 @@ class Pipe(Output):
         pass  # Reading it does that.
 
 
+class FullDisk(Output):
+    def __init__(self):
+        self.far = os.open("/dev/full", os.O_WRONLY)
+
+
 @contextlib.contextmanager
-def running(club, stdout, stderr=None):
-    """Yields the worker. With no `stderr`, that's a pipe of its own that's never full."""
+def running(club, stdout=None, stderr=None, poll="200ms"):
+    """Yields the worker. An output that's left out is read from its `stdout` or `stderr`."""
     url = f"http://127.0.0.1:{services.serve(club, 0).server_port}"
     with tempfile.NamedTemporaryFile("w", dir=".", delete=False) as file:
         json.dump(club.order, file)
     worker = subprocess.Popen(
-        [os.environ["PROGRAM"], "run", file.name, "--poll", "200ms"],
+        [os.environ["PROGRAM"], "run", file.name, "--poll", poll],
         env={**os.environ, "SCORING_URL": url, "ANNOUNCER_URL": url, "TZ": "UTC"},
-        stdout=stdout.far, stderr=stderr.far if stderr else subprocess.PIPE, text=True)
+        stdout=stdout.far if stdout else subprocess.PIPE,
+        stderr=stderr.far if stderr else subprocess.PIPE, text=True)
     for output in {stdout, stderr} - {None}:
         os.close(output.far)
     watchdog = threading.Timer(90, worker.kill)

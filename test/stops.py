@@ -19,8 +19,10 @@ REPORT = "unconfirmed: SF1 may have been called to Centre (Ann v Bea), as call 1
 STOPPED = "Stopped. Run the same command to carry on."
 
 
-class SilentClub(StillClub):
-    """Takes each call, and doesn't reply before the worker has given up."""
+class DeafClub(StillClub):
+    """Takes each call, and hangs up without a reply."""
+
+    silent_seconds = 0
 
     def __init__(self, order):
         super().__init__(order)
@@ -28,15 +30,14 @@ class SilentClub(StillClub):
 
     def announce(self, call):
         self.unanswered.append(call["match_id"])
-        time.sleep(6)
+        time.sleep(self.silent_seconds)
         raise ConnectionError
 
 
-class DeafClub(StillClub):
-    """Hangs up on every call."""
+class SilentClub(DeafClub):
+    """Doesn't even hang up before the worker has given up."""
 
-    def announce(self, call):
-        raise ConnectionError
+    silent_seconds = 6
 
 
 class ShoweryClub(StillClub):
@@ -58,6 +59,28 @@ class FailingClub(StillClub):
             self.failures += 1
             raise ConnectionError
         return super().scoreboard()
+
+
+def expect_a_stop_to_report_the_call(worker):
+    worker.terminate()
+    _, errors = worker.communicate()
+    assert worker.returncode == 1 and f"{REPORT}\n" in errors, (worker.returncode, errors)
+
+
+def test_a_stop_reports_the_call_in_flight():
+    club = SilentClub(DAY)
+    with running(club, poll="1ms") as worker:
+        wait_until(lambda: club.unanswered)
+        expect_a_stop_to_report_the_call(worker)
+
+
+def test_a_stop_reports_the_call_in_doubt_though_output_is_paused():
+    club, terminal = DeafClub(DAY), Terminal()
+    terminal.pause()
+    with running(club, terminal, poll="1ms") as worker:
+        wait_until(lambda: club.unanswered)
+        time.sleep(0.5)
+        expect_a_stop_to_report_the_call(worker)
 
 
 def test_a_stop_on_a_paused_terminal_waits_to_report_the_call():
@@ -241,6 +264,8 @@ def test_a_closed_pipe_isnt_waited_for_with_a_call_in_doubt():
 
 
 def cases():
+    yield test_a_stop_reports_the_call_in_flight,
+    yield test_a_stop_reports_the_call_in_doubt_though_output_is_paused,
     yield test_a_closed_pipe_isnt_waited_for_with_a_call_in_doubt,
     for stop in SIGNALS:
         yield test_a_closed_pipe_doesnt_count_as_the_first_signal, stop
