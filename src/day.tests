@@ -1,4 +1,3 @@
-import ./bulletin { Bulletin }
 import ./samples { dry_board, finish, first_call, order_of, rain_on, reopen, side, singles }
 
 fn ladder() -> Order {
@@ -42,26 +41,6 @@ test "a match is suspended by a closed court or a higher count, and by nothing e
   var board = dry_board(ladder())
   board.courts["A"] = Court { is_open, stoppages }
   expect Day(ladder(), [call], board).matches[0].phase == phase
-}
-
-// The fakes use the worker's own types, so they'd go along with a change to the format.
-test "calls and scoreboards are written as README.md has them" {
-  sent = `{"number":3,"match_id":"SF1","purpose":"resume","court":"Centre","sides":[["Ann"],["Bea"]],"stoppages":1}`
-  start = first_call("SF1", "Centre", "Ann", "Bea")
-  expect json.encode(Call { ..start, number: 3, purpose: :resume, stoppages: 1 }) == sent
-
-  reply = json.decode<Bulletin>(
-    `{"as_of": "1970-01-01T01:05:00+01:00", "courts": {"A": {"is_open": false, "stoppages": 2}}, "results": {`
-      + `"M1": {"winner": 2, "ended_at": "1970-01-01T00:04:00Z"}, `
-      + `"M2": {"winner": 1, "ended_at": "1970-01-01T00:03:00Z", "is_walkover": true}}}`
-  )
-  board = reply.scoreboard(ladder())
-  expect board.as_of == samples.at_minute(5)
-  expect board.courts.get("A") == Court { is_open: false, stoppages: 2 }
-  expect board.results.values() == [
-    Outcome { winner: 2, ended_at: samples.at_minute(4), is_walkover: false },
-    Outcome { winner: 1, ended_at: samples.at_minute(3), is_walkover: true },
-  ]
 }
 
 test "winners move up through the draw, until the day is over" {

@@ -11,7 +11,7 @@ import server/scenarios {
 import ./day
 import ./fakes { Club }
 import ./order { Fixture }
-import ./samples { doubles, first_call, only_on, order_of, singles }
+import ./samples { doubles, first_call, keeping, only_on, order_of, singles, starting_at }
 
 const example: [u8] = embed "../example/day.json"
 
@@ -508,7 +508,7 @@ test "a start time is shown in the referee's zone, with its date if that isn't t
   )
   at_the_club_in("JST-9", () => {
     set_clock("10:00:00")
-    use_order(order_of(["A"], [Fixture { ..singles("M1", "Ann", "Bea"), not_before: start }]))
+    use_order(order_of(["A"], [starting_at(start, singles("M1", "Ann", "Bea"))]))
     runner = start_command("run day.json")
     wait(2s)
     line = "M1: waiting for its start time, {shown}"
@@ -610,12 +610,8 @@ test "edited lists move no match that's playing, and two matches swap courts aft
 }
 
 fn finals_day() -> Order {
-  final = Fixture {
-    ..only_on(["Centre"], singles("F", ">SF1", ">SF2")),
-    not_before: utc("14:00:00"),
-    keep_from: utc("12:30:00"),
-  }
-
+  final =
+    starting_at(utc("14:00:00"), keeping(["Centre"], utc("12:30:00"), singles("F", ">SF1", ">SF2")))
   semi_finals = [singles("SF1", "Ann", "Bea"), singles("SF2", "Cat", "Dee")]
   others = [singles("M4", "Eve", "Fay"), singles("M5", "Gil", "Hal")]
   order_of(["Centre", "B"], semi_finals + [final] + others)
@@ -674,12 +670,8 @@ test "a match that takes Centre a second before it's kept carries on, and the fi
 }
 
 test "a start time on the wrong day is shown, and keeps its court idle until there's a result" {
-  mistyped = Fixture {
-    ..only_on(["A"], singles("M2", "Cat", "Dee")),
-    not_before: time.parse("2027-06-13T10:00:00+02:00"),
-    keep_from: utc("09:00:00"),
-  }
-
+  tomorrow = time.parse("2027-06-13T10:00:00+02:00") else panic("not a time")
+  mistyped = starting_at(tomorrow, keeping(["A"], utc("09:00:00"), singles("M2", "Cat", "Dee")))
   matches = [singles("M1", "Ann", "Bea"), mistyped, only_on(["A"], singles("M3", "Eve", "Fay"))]
   at_the_club(() => {
     set_clock("10:00:00")
@@ -741,10 +733,6 @@ fn semi_finalists_in_doubles() -> List<Fixture> {
   ]
 }
 
-fn starting_at(clock: Str, fixture: Fixture) -> Fixture {
-  Fixture { ..fixture, not_before: utc(clock) }
-}
-
 fn check_sunday(matches: [Fixture]) -> CommandResult {
   use_order(Order { ..order_of(["Centre", "Court 2"], matches), day: "sun" })
   run_command("check day.json")
@@ -753,8 +741,8 @@ fn check_sunday(matches: [Fixture]) -> CommandResult {
 test "check takes a player's singles and doubles in either order, but not in two spellings" {
   (single, double) = (singles("S", "Ann", "Bea"), doubles("D", "Ann/Eve", "Fay/Gil"))
   timed = [
-    starting_at("15:00:00", single),
-    starting_at("11:00:00", double),
+    starting_at(utc("15:00:00"), single),
+    starting_at(utc("11:00:00"), double),
     singles("M", "Hal", "Ivy"),
   ]
   at_the_club(() => {
@@ -807,9 +795,9 @@ test "a finalist's doubles waits for the final, while the loser's goes on" {
 
 test "a doubles names the highest-ranked singles that it waits for, until each is a walkover" {
   matches = [
-    starting_at("14:00:00", singles("S1", "Ann", "Bea")),
-    starting_at("13:00:00", singles("S2", "Cat", "Dee")),
-    starting_at("11:00:00", doubles("D", "Dee/Cat", "Ann/Eve")),
+    starting_at(utc("14:00:00"), singles("S1", "Ann", "Bea")),
+    starting_at(utc("13:00:00"), singles("S2", "Cat", "Dee")),
+    starting_at(utc("11:00:00"), doubles("D", "Dee/Cat", "Ann/Eve")),
   ]
   at_the_club(() => {
     use_order(order_of(["A", "B"], matches))
@@ -835,9 +823,9 @@ test "only a doubles waits, and only for a singles that's ranked above it" {
   matches = [
     doubles("D1", "Ann/Eve", "Fay/Gil"),
     singles("S1", "Ann", "Bea"),
-    starting_at("14:00:00", singles("S2", "Cat", "Dee")),
+    starting_at(utc("14:00:00"), singles("S2", "Cat", "Dee")),
     singles("S3", "Cat", "Hal"),
-    starting_at("14:00:00", doubles("D2", "Ivy/Joy", "Kim/Lou")),
+    starting_at(utc("14:00:00"), doubles("D2", "Ivy/Joy", "Kim/Lou")),
     doubles("D3", "Ivy/May", "Nia/Oda"),
   ]
   at_the_club(() => {
@@ -850,8 +838,8 @@ test "only a doubles waits, and only for a singles that's ranked above it" {
 
 test "a court stays kept for a doubles that waits for a singles" {
   matches = [
-    starting_at("11:00:00", singles("S", "Ann", "Bea")),
-    Fixture { ..only_on(["A"], doubles("D", "Ann/Eve", "Fay/Gil")), keep_from: utc("10:00:00") },
+    starting_at(utc("11:00:00"), singles("S", "Ann", "Bea")),
+    keeping(["A"], utc("10:00:00"), doubles("D", "Ann/Eve", "Fay/Gil")),
     only_on(["A"], singles("M", "Hal", "Ivy")),
   ]
   at_the_club(() => {

@@ -1,7 +1,8 @@
 import time
 import zone
-import ./order { Fixture }
-import ./samples { at_minute, doubles, dry_board, finish, first_call, order_of, rain_on, singles }
+import ./samples {
+  at_minute, doubles, dry_board, finish, first_call, order_of, rain_on, singles, starting_at,
+}
 
 fn lines(today: Day) -> List<Text> {
   today.matches.map(standing => match_line(today, standing, Zone.new_utc()))
@@ -75,7 +76,7 @@ test "any time can be shown" (moment: Moment) {
 }
 
 test "any start time can be shown, and has its date unless that's today's" (start: Moment) {
-  play = order_of(["A"], [Fixture { ..singles("M1", "Ann", "Bea"), not_before: start }])
+  play = order_of(["A"], [starting_at(start, singles("M1", "Ann", "Bea"))])
   line = lines(Day(play, [], dry_board(play)))[0]
   expect line.starts_with("M1: waiting for its start time, ") == (start > at_minute(0))
   expect line.contains("-") == (start >= at_minute(24 * 60))
@@ -91,7 +92,7 @@ test "whatever a match waits until, the referee reads its line as that moment" (
   (rule, offset) = each(("UTC0", "Z"), ("JST-9", "+09:00"), ("NST3:30", "-03:30"))
   local = zone.parse_posix(rule) else panic("not a zone")
   until = at_minute(now + 1 + wait)
-  later = Fixture { ..singles("M3", "Dee", "Eve"), not_before: until }
+  later = starting_at(until, singles("M3", "Dee", "Eve"))
   play = order_of(["A"], [singles("M1", "Ann", "Bea"), singles("M2", "Ann", "Cat"), later])
   var board = dry_board(play)
   board.as_of = until - 60m

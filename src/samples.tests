@@ -20,6 +20,15 @@ pub fn only_on(courts: [Str], fixture: Fixture) -> Fixture {
   Fixture { ..fixture, courts: courts.map(court => Text(court)) }
 }
 
+pub fn starting_at(start: Moment, fixture: Fixture) -> Fixture {
+  Fixture { ..fixture, not_before: start }
+}
+
+// The match goes only to these courts, and the first is kept for it.
+pub fn keeping(courts: [Str], keep_from: Moment, fixture: Fixture) -> Fixture {
+  Fixture { ..only_on(courts, fixture), keep_from }
+}
+
 // Players rest for 60 minutes after singles, and 30 after doubles.
 pub fn order_of(courts: [Str], matches: [Fixture]) -> Order {
   Order {

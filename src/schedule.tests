@@ -1,7 +1,8 @@
 import ./day { Scoreboard }
 import ./order { Fixture, Order }
 import ./samples {
-  at_minute, doubles, dry_board, finish, only_on, order_of, rain_on, reopen, singles,
+  at_minute, doubles, dry_board, finish, keeping, only_on, order_of, rain_on, reopen, singles,
+  starting_at,
 }
 
 type Venue { play: Order, calls: List<Call> = [], board: Scoreboard }
@@ -145,8 +146,7 @@ test "two suspended matches that share a player by a corrected result take turns
 // ## Start times
 
 test "a match is overtaken until its start time has come" {
-  var matches = three_singles()
-  matches[0].not_before = at_minute(60)
+  matches = [starting_at(at_minute(60), three_singles()[0])] + three_singles()[1..]
   var venue = Venue(["A", "B", "C"], matches)
   expect venue.call_all() == "start M2 on A, start M3 on B"
 
@@ -158,7 +158,7 @@ test "a match is overtaken until its start time has come" {
 
 test "only a feeder, a player on court or a longer rest is a better reason than the start time" {
   start = at_minute(60)
-  final = Fixture { ..singles("F", ">M1", "Cat"), not_before: start }
+  final = starting_at(start, singles("F", ">M1", "Cat"))
   var venue = Venue(["A", "B", "C"], three_singles() + [final])
   _ = venue.call_all()
   expect venue.verdict_at(3) == :held(:feeder("M1"))
@@ -227,12 +227,8 @@ test "a suspended match prefers its own court, and then chooses as a new one wou
 
 // ## Keeping a court
 
-fn keeping(courts: [Str], minute: Int, fixture: Fixture) -> Fixture {
-  Fixture { ..only_on(courts, fixture), keep_from: at_minute(minute) }
-}
-
 test "only the first court on a list is kept, only from its time, and only from lower ranks" {
-  final = keeping(["A", "B"], 30, singles("F", ">M1", "Gil"))
+  final = keeping(["A", "B"], at_minute(30), singles("F", ">M1", "Gil"))
   var venue = Venue(["A", "B"], three_singles()[..1] + [final] + three_singles()[1..])
   venue.board.as_of = at_minute(30) - 1ms
   var early = copy venue
@@ -245,7 +241,7 @@ test "only the first court on a list is kept, only from its time, and only from 
 }
 
 test "a court is no longer kept once its match is called, even to another court" {
-  final = keeping(["A", "B"], 0, singles("F", "Gil", "Hal"))
+  final = keeping(["A", "B"], at_minute(0), singles("F", "Gil", "Hal"))
   var venue = Venue(["A", "B"], [final] + three_singles())
   rain_on(edit venue.board, "A")
   expect venue.call_all() == "start F on B"
@@ -254,10 +250,12 @@ test "a court is no longer kept once its match is called, even to another court"
 }
 
 test "a wait names the first free court that's kept, and the highest match that it's kept for" {
-  finals = [("F1", "C"), ("F2", "B"), ("F3", "B"), ("F4", "A")].map(((id, court)) => Fixture {
-    ..keeping([court], 0, singles(id, "Gil", "Hal")),
-    not_before: at_minute(60),
-  })
+  finals = [("F1", "C"), ("F2", "B"), ("F3", "B"), ("F4", "A")].map(
+    ((id, court)) => starting_at(
+      at_minute(60),
+      keeping([court], at_minute(0), singles(id, "Gil", "Hal")),
+    )
+  )
 
   others = [singles("M1", "Ann", "Bea"), only_on(["A", "C", "B"], singles("M2", "Cat", "Dee"))]
   var venue = Venue(["A", "B", "C"], finals + others)
@@ -267,7 +265,7 @@ test "a wait names the first free court that's kept, and the highest match that 
 }
 
 test "a call back may take a kept court" {
-  final = Fixture { ..keeping(["A"], 0, singles("F", "Gil", "Hal")), not_before: at_minute(60) }
+  final = starting_at(at_minute(60), keeping(["A"], at_minute(0), singles("F", "Gil", "Hal")))
   var venue = Venue(["A", "B"], [final] + three_singles())
   expect venue.call_all() == "start M1 on B"
   rain_on(edit venue.board, "B")
@@ -277,7 +275,7 @@ test "a call back may take a kept court" {
 // ## Singles before doubles
 
 test "a doubles is overtaken until a higher-ranked singles has a result, though courts are idle" {
-  late = Fixture { ..singles("S", "Ann", "Bea"), not_before: at_minute(600) }
+  late = starting_at(at_minute(600), singles("S", "Ann", "Bea"))
   (first, second) = each(("Ann/Eve", "Fay/Gil"), ("Eve/Fay", "Gil/Ann"))
   var venue = Venue(["A", "B"], [late, doubles("D", first, second), singles("M", "Eve", "Hal")])
   expect venue.call_all() == "start M on A"
@@ -301,7 +299,7 @@ test "a place in a singles goes with its feeder's result, even before there's an
 }
 
 test "only a feeder or a player on court is a better reason than a singles to play first" {
-  pair = Fixture { ..doubles("D", "Ann/Cat", ">Q"), not_before: at_minute(90) }
+  pair = starting_at(at_minute(90), doubles("D", "Ann/Cat", ">Q"))
   var venue = Venue(["A", "B"], three_singles()[..2] + [doubles("Q", "Eve/Fay", "Gil/Hal"), pair])
   _ = venue.call_all()
   expect venue.verdict_at(3) == :held(:feeder("Q"))
