@@ -1,5 +1,6 @@
 // These tests run the real main against fakes of both services, on a simulated network and clock.
-// Each begins at 09:00 UTC.
+// Each begins at 09:00 UTC. This file sets the scene and tries an ordinary day, and scenes/ has a
+// file for each other subject.
 import json
 import sim
 import time
@@ -10,21 +11,23 @@ import server/scenarios {
 }
 import ./day
 import ./fakes { Club }
-import ./order { Fixture }
-import ./samples { doubles, first_call, keeping, only_on, order_of, singles, starting_at }
+import ./samples {
+  doubles, first_call, keeping, only_on, order_of, semi_finalists_in_doubles, singles, starting_at,
+  two_matches_on_one_court,
+}
 
-const example: [u8] = embed "../example/day.json"
+pub const example: [u8] = embed "../example/day.json"
 
-fn example_order() -> Order {
+pub fn example_order() -> Order {
   order.parse(example) catch _ { panic("the example is valid") }
 }
 
 with scenarios
 with Peers = Club(example_order())
 
-fn at_the_club(scene: fn()) { at_the_club_in("UTC", scene) }
+// ## Setting the scene
 
-fn at_the_club_in(time_zone: Str, scene: fn()) {
+pub fn at_the_club_in(time_zone: Str, scene: fn()) {
   variables: [Str] = [
     "TZ={time_zone}",
     "SCORING_URL={peer_address("scoring")}",
@@ -33,87 +36,59 @@ fn at_the_club_in(time_zone: Str, scene: fn()) {
   scenarios.run(main, autostart: false, settings: variables, files: [("day.json", example)], scene)
 }
 
+pub fn at_the_club(scene: fn()) { at_the_club_in("UTC", scene) }
+
+// Neither service's address is set.
+pub fn without_services(scene: fn()) {
+  scenarios.run(main, autostart: false, files: [("day.json", example)], scene)
+}
+
 // Takes the place of the example, in day.json and at the services.
-fn use_order(play: Order) {
+pub fn use_order(play: Order) {
   write_file("day.json", json.encode(play))
   Peers.change_order(play)
 }
 
-fn two_matches_on_one_court() -> Order {
-  order_of(["A"], [singles("M1", "Ann", "Bea"), singles("M2", "Cat", "Dee")])
+// Sets how the announcer takes the example's calls. Reading its list still works.
+pub fn set_announcing(behavior: Behavior) {
+  set_peer_behavior("announcer", Behavior { ..behavior, path: "/days/riverside-saturday/calls/" })
 }
 
-fn failed_with(exit_code: Int, message: Str) -> CommandResult {
+// A time of day on 2027-06-12, in UTC.
+pub fn utc(clock: Str) -> Moment { time.parse("2027-06-12T{clock}Z") else panic("not a time") }
+
+pub fn set_clock(clock: Str) { move_clock(utc(clock) - Clock.now()) }
+
+// The worker's next polls have just this `as_of`.
+pub fn poll_at(clock: Str, days_later: Int = 0) {
+  as_of = utc(clock) + 24h * days_later
+  move_clock(as_of - Clock.now())
+  Peers.hold_clock(as_of)
+  wait(10s)
+}
+
+// ## Reading the output
+
+pub fn failed_with(exit_code: Int, message: Str) -> CommandResult {
   CommandResult { exit_code, stderr: "order-of-play: {message}\n" }
 }
 
-test "check sums up a good file, and says what's wrong with a bad one" {
-  scenarios.run(main, autostart: false, files: [("day.json", example)], () => {
-    expect run_command("check day.json")
-      == CommandResult { stdout: "riverside-saturday: 4 matches on 2 courts\n" }
-
-    write_file("day.json", example.replace(`"id": "SF2"`, `"id": "SF1"`))
-    expect run_command("check day.json") == failed_with(2, "the match SF1 is listed twice")
-    expect run_command("check x") == failed_with(2, `"x": no such file or folder`)
-  })
+// The latest line that `run` printed for a match, without its time.
+pub fn latest_line(output: Str, id: Str) -> Text {
+  line = output.lines().last_where(line => line[6..].starts_with("{id}: ")) else return "none"
+  line[6..]
 }
 
-test "a file that spells a player in two ways is neither checked, shown nor run" {
-  command = each("check", "status", "run")
-  at_the_club(() => {
-    write_file("day.json", example.replace("Ann", "José Núñez").replace("Fay", "Jose Nunez"))
-    expect run_command("{command} day.json")
-      == failed_with(2, `"José Núñez" and "Jose Nunez" look like the same player`)
-    expect not Peers.was_asked
-  })
+pub fn status_has(line: Str) -> Bool { run_command("status day.json").stdout.lines().has(line) }
+
+// Both `run` and `status` have these lines.
+pub fn expect_lines(output: Str, lines: [Str]) {
+  for line in lines {
+    expect latest_line(output, line.cut(':').0) == line and status_has(line)
+  }
 }
 
-test "a file in which a feeder fills two places is neither checked, shown nor run" {
-  command = each("check", "status", "run")
-  qualifiers: List<Fixture> = [singles("Q1", "Ann", "Bea"), singles("Q2", "Cat", "Dee")]
-  pairs: List<Fixture> = [doubles("DQ", "Ann/Bea", "Cat/Dee"), doubles("D1", ">DQ", "Eve/Fay")]
-  round_robin = [
-    singles("R1", ">Q1", "Eve"),
-    singles("R2", ">Q2", "Fay"),
-    singles("R3", ">Q2", ">Q1"),
-  ]
-  (matches, message) = each(
-    (
-      qualifiers + [singles("SF1", ">Q1", "Eve"), singles("SF2", ">Q1", "Fay")],
-      "the winner of Q1 has places in both SF1 and SF2",
-    ),
-    (
-      pairs + [singles("S", "Gil", "Hal"), doubles("D2", "Ivy/Joy", ">DQ")],
-      "the winner of DQ has places in both D1 and D2",
-    ),
-    (qualifiers + round_robin, "the winner of Q2 has places in both R2 and R3"),
-  )
-  at_the_club(() => {
-    use_order(order_of(["A", "B"], matches))
-    expect run_command("{command} day.json") == failed_with(2, message)
-    expect not Peers.was_asked
-  })
-}
-
-test "check takes a ladder, and a round robin whose players are listed by name" {
-  matches = [
-    singles("Q1", "Ann", "Bea"),
-    singles("L1", ">Q1", "Cat"),
-    singles("L2", ">L1", "Dee"),
-    singles("R1", "Eve", "Fay"),
-    singles("R2", "Eve", "Gil"),
-    singles("R3", "Fay", "Gil"),
-  ]
-  at_the_club(() => {
-    expect check_sunday(matches) == CommandResult { stdout: "sun: 6 matches on 2 courts\n" }
-  })
-}
-
-test "the services have to be named" {
-  scenarios.run(main, autostart: false, files: [("day.json", example)], () => {
-    expect run_command("status day.json") == failed_with(2, "SCORING_URL isn't set")
-  })
-}
+// ## An ordinary day
 
 test "status shows every court and match, and calls nobody" {
   at_the_club(() => {
@@ -257,8 +232,6 @@ test "the announcer's calls have to fit the order of play" {
     expect run_command("status day.json") == failed_with(3, "trouble with the announcer: {reason}")
   })
 }
-
-// ## Running a day
 
 test "a day with rain, as the referee sees it" {
   at_the_club(() => {
@@ -464,41 +437,6 @@ test "whenever the machine sleeps during the reads, the call allows for the rain
   })
 }
 
-// ## Start times and show courts
-
-// A time of day on 2027-06-12, in UTC.
-fn utc(clock: Str) -> Moment { time.parse("2027-06-12T{clock}Z") else panic("not a time") }
-
-fn set_clock(clock: Str) { move_clock(utc(clock) - Clock.now()) }
-
-// The example, with more fields for its final.
-fn with_final(fields: Str) -> List<u8> { example.replace(`"id": "F"`, `"id": "F", ` + fields) }
-
-test "check sums up a file with a start time and a kept court as it does any other" {
-  fields = each(
-    `"not_before": "2027-06-12T15:00:00+01:00", "courts": ["Centre"], "keep_from": "2027-06-12T12:30:00Z"`,
-    `"courts": ["Court 2", "Centre"]`,
-    `"not_before": null, "courts": null, "keep_from": null`,
-  )
-  at_the_club(() => {
-    write_file("day.json", with_final(fields))
-    expect run_command("check day.json")
-      == CommandResult { stdout: "riverside-saturday: 4 matches on 2 courts\n" }
-  })
-}
-
-test "a time that can't be read is refused by every command, which names the field" {
-  command = each("check", "status", "run")
-  field = each("not_before", "keep_from")
-  value = each(`"15:00"`, `"2027-06-12T15:00:00"`, `"2027-06-31T15:00:00Z"`, "1500")
-  at_the_club(() => {
-    write_file("day.json", with_final(`"courts": ["Centre"], ` + "\"{field}\": {value}"))
-    refusal = run_command("{command} day.json")
-    expect refusal.exit_code == 2 and refusal.stdout == "" and not Peers.was_asked
-    expect refusal.stderr.contains("matches[2].{field}")
-  })
-}
-
 // It's 19:00 in Tokyo, where the date changes at 15:00 UTC.
 test "a start time is shown in the referee's zone, with its date if that isn't today's there" {
   (start, shown) = each(
@@ -518,29 +456,6 @@ test "a start time is shown in the referee's zone, with its date if that isn't t
     wait(10s)
     expect Peers.heard() == if start <= utc("15:00:00") { "start M1 on A" } else { "" }
   })
-}
-
-test "a bad or missing list of courts is refused by every command, which names the match" {
-  command = each("check", "status", "run")
-  (fields, message) = each(
-    (`"courts": []`, "F's list of courts is empty"),
-    (`"keep_from": "2027-06-12T13:30:00+01:00"`, "F has keep_from, but no list of courts"),
-    (`"courts": ["Centre", "Centre"]`, "F lists the court Centre twice"),
-    (`"courts": ["Court 2", "centre"]`, `F lists "centre", which isn't one of the file's courts`),
-    (`"courts": ["Centre\n"]`, `F lists "Centre\x0a", which isn't one of the file's courts`),
-  )
-  at_the_club(() => {
-    write_file("day.json", with_final(fields))
-    expect run_command("{command} day.json") == failed_with(2, message)
-    expect not Peers.was_asked
-  })
-}
-
-// Both `run` and `status` have these lines.
-fn expect_lines(output: Str, lines: [Str]) {
-  for line in lines {
-    expect latest_line(output, line.cut(':').0) == line and status_has(line)
-  }
 }
 
 test "after rain, a match waits for a court on its list, and new matches wait for it" {
@@ -615,14 +530,6 @@ fn finals_day() -> Order {
   semi_finals = [singles("SF1", "Ann", "Bea"), singles("SF2", "Cat", "Dee")]
   others = [singles("M4", "Eve", "Fay"), singles("M5", "Gil", "Hal")]
   order_of(["Centre", "B"], semi_finals + [final] + others)
-}
-
-// The worker's next polls have just this `as_of`.
-fn poll_at(clock: Str, days_later: Int = 0) {
-  as_of = utc(clock) + 24h * days_later
-  move_clock(as_of - Clock.now())
-  Peers.hold_clock(as_of)
-  wait(10s)
 }
 
 const before_the_final: Str = "start SF1 on B, start SF2 on Centre, start M4 on B"
@@ -718,41 +625,6 @@ test "a rest has its date if it ends on another local day than the scoreboard's"
 
     poll_at("00:30:00", days_later: 1)
     expect Peers.heard() == "start M1 on A, start M2 on A"
-  })
-}
-
-// ## Singles before doubles
-
-fn semi_finalists_in_doubles() -> List<Fixture> {
-  [
-    singles("SF1", "Ann", "Bea"),
-    singles("SF2", "Cat", "Dee"),
-    singles("F", ">SF1", ">SF2"),
-    doubles("D1", "Eve/Ann", "Fay/Gil"),
-    doubles("D2", "Bea/Hal", "Ivy/Joy"),
-  ]
-}
-
-fn check_sunday(matches: [Fixture]) -> CommandResult {
-  use_order(Order { ..order_of(["Centre", "Court 2"], matches), day: "sun" })
-  run_command("check day.json")
-}
-
-test "check takes a player's singles and doubles in either order, but not in two spellings" {
-  (single, double) = (singles("S", "Ann", "Bea"), doubles("D", "Ann/Eve", "Fay/Gil"))
-  timed = [
-    starting_at(utc("15:00:00"), single),
-    starting_at(utc("11:00:00"), double),
-    singles("M", "Hal", "Ivy"),
-  ]
-  at_the_club(() => {
-    expect check_sunday(semi_finalists_in_doubles())
-      == CommandResult { stdout: "sun: 5 matches on 2 courts\n" }
-    expect check_sunday([double, single])
-      == CommandResult { stdout: "sun: 2 matches on 2 courts\n" }
-    expect check_sunday(timed) == CommandResult { stdout: "sun: 3 matches on 2 courts\n" }
-    expect check_sunday([single, doubles("D", "ANN/Eve", "Fay/Gil")])
-      == failed_with(2, `"Ann" and "ANN" look like the same player`)
   })
 }
 
@@ -857,16 +729,6 @@ test "a court stays kept for a doubles that waits for a singles" {
   })
 }
 
-// ## Corrections
-
-// The latest line that `run` printed for a match, without its time.
-fn latest_line(output: Str, id: Str) -> Text {
-  line = output.lines().last_where(line => line[6..].starts_with("{id}: ")) else return "none"
-  line[6..]
-}
-
-fn status_has(line: Str) -> Bool { run_command("status day.json").stdout.lines().has(line) }
-
 test "a called match says that its place has changed, when its feeder is corrected" {
   ladder = [singles("M1", "Ann", "Bea"), singles("M2", ">M1", "Cat"), singles("M3", ">M2", "Dee")]
   at_the_club(() => {
@@ -943,8 +805,6 @@ test "the warning of a fallen count outlasts the shower that it warns of, until 
     expect latest_line(runner.stdout(), "M1") == "M1: called back to A (Ann v Bea)"
   })
 }
-
-// ## A scoreboard whose clock stops
 
 const stopped_clock: Str =
   "trouble with the scoring service: its clock has stopped; will keep trying"
@@ -1032,13 +892,6 @@ test "whatever the scoreboard's clock does, calls go out just while it hasn't st
       expect Peers.calls.size == call_count
     }
   })
-}
-
-// ## Retrying and stopping
-
-// Reading the list of calls still works.
-fn set_announcing(behavior: Behavior) {
-  set_peer_behavior("announcer", Behavior { ..behavior, path: "/days/riverside-saturday/calls/" })
 }
 
 test "every request that times out has the same reason, however far its reply had got" {
@@ -1188,9 +1041,6 @@ test "a worker that's started again carries on, and remembers who is resting" {
     expect second.stdout().contains("D: waiting for Bea, who rests until 10:01")
   })
 }
-
-// ## Whatever fails
-// The fake announcer checks each call as it's heard. These tests check how the day ends.
 
 // Both semi-finals are under way when rain closes every court, and only one of them reopens.
 fn morning() {

@@ -39,6 +39,20 @@ pub fn order_of(courts: [Str], matches: [Fixture]) -> Order {
   }
 }
 
+pub fn two_matches_on_one_court() -> Order {
+  order_of(["A"], [singles("M1", "Ann", "Bea"), singles("M2", "Cat", "Dee")])
+}
+
+pub fn semi_finalists_in_doubles() -> List<Fixture> {
+  [
+    singles("SF1", "Ann", "Bea"),
+    singles("SF2", "Cat", "Dee"),
+    singles("F", ">SF1", ">SF2"),
+    doubles("D1", "Eve/Ann", "Fay/Gil"),
+    doubles("D2", "Bea/Hal", "Ivy/Joy"),
+  ]
+}
+
 pub fn at_minute(minute: Int) -> Moment { Moment.epoch() + 1m * minute }
 
 // Every court is open, and nothing has happened yet.
