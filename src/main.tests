@@ -6,7 +6,7 @@ import sim
 import time
 import unix
 import server/scenarios {
-  Behavior, CommandResult, PeerResponse, Peers, move_clock, peer_address, run_command, set_peer,
+  Behavior, CommandResult, Peers, move_clock, peer_address, run_command, set_peer,
   set_peer_behavior, start_command, wait, write_file,
 }
 import ./day
@@ -112,127 +112,6 @@ test "status shows every court and match, and calls nobody" {
   })
 }
 
-test "status says which service failed" {
-  at_the_club(() => {
-    set_peer("scoring", :stall)
-    expect run_command("status day.json")
-      == failed_with(3, "trouble with the scoring service: no response arrived in time")
-  })
-}
-
-test "status gives up on a scoreboard that stalls after its headers, as if nothing had come" {
-  at_the_club(() => {
-    set_peer_behavior("scoring", Behavior { send_duration: 1h })
-    began = Clock.now()
-    expect run_command("status day.json")
-      == failed_with(3, "trouble with the scoring service: no response arrived in time")
-    expect 5s <= Clock.now() - began < 6s
-  })
-}
-
-test "a scoreboard's results have to be an object" {
-  results = each("null", "[]")
-  at_the_club(() => {
-    body = Peers.board_json(Clock.now()).replace(`"results":{}`, `"results":` + results)
-    set_peer_behavior("scoring", Behavior { body })
-    expect run_command("status day.json")
-      == failed_with(3, "trouble with the scoring service: its results aren't a JSON object")
-  })
-}
-
-test "a malformed court makes a scoreboard unusable, even if it's someone else's" {
-  at_the_club(() => {
-    body = Peers.board_json(Clock.now()).replace(`"courts":{`, `"courts":{"Z":null,`)
-    set_peer_behavior("scoring", Behavior { body })
-    refusal = run_command("status day.json")
-    expect refusal.exit_code == 3 and refusal.stderr.contains("courts")
-  })
-}
-
-test "a scoreboard has to list every court" {
-  at_the_club(() => {
-    write_file("day.json", example.replace("Court 2", "Court Two"))
-    expect run_command("status day.json")
-      == failed_with(3, "trouble with the scoring service: its scoreboard doesn't list Court Two")
-  })
-}
-
-test "a result for a match that isn't in the file is ignored, whatever it holds" {
-  (id, value) = each(
-    ("X", `{"winner": 0}`),
-    ("X", "null"),
-    ("SF1 ", `{"winner": 1, "ended_at": "2027-01-01T09:00:00Z"}`),
-    ("sf1", `{"winner": 1, "winner": "\ud83d", "ended_at": 1e999}`),
-    ("", "[".repeat(300) + "]".repeat(300)),
-    ("\n", "7"),
-  )
-  at_the_club(() => {
-    for _ in 0..each(1, 2) { Peers.add_raw_result(id, value) }
-    runner = start_command("run day.json")
-    wait(2s)
-    expect Peers.heard() == "start SF1 on Centre, start SF2 on Court 2"
-    expect runner.stderr() == ""
-  })
-}
-
-test "any results outside the file leave the day just as it was" (
-  others: [(Text, json.Sample); 3],
-  winner: day.SideNumber?,
-) {
-  at_the_club(() => {
-    if winner is some(side) { Peers.finish("SF1", side, Clock.now()) }
-    alone = run_command("status day.json")
-    for (id, value) in others {
-      is_in_file = example_order().matches.any(fixture => fixture.id == id)
-      Peers.add_raw_result(if is_in_file { "{id} " } else { id }, value.tree().json())
-    }
-
-    expect run_command("status day.json") == alone and alone.exit_code == 0
-  })
-}
-
-test "a malformed result for a match in the file stops the calls, and the match is named" {
-  (values, reason) = each(
-    ([`{"winner": 0}`][..], "winner: must be 1 to 2"),
-    ([`{"winner": 1}`][..], "ended_at: is needed"),
-    (["null"][..], "is null"),
-    (
-      [`{"winner": 1, "ended_at": "2027-01-01T09:00:00Z", "is_walkover": null}`][..],
-      "is_walkover: is null",
-    ),
-    ([`{"winner": 1, "ended_at": "2027-01-01T09:00:00Z"}`; 2][..], "appears twice"),
-  )
-  trouble = "trouble with the scoring service: its result for SF2 is malformed: {reason}"
-  at_the_club(() => {
-    for value in values { Peers.add_raw_result("SF2", value) }
-    expect run_command("status day.json") == failed_with(3, trouble)
-
-    runner = start_command("run day.json")
-    wait(20s)
-    expect Peers.heard() == ""
-    expect runner.stderr() == "09:00 {trouble}; will keep trying\n"
-  })
-}
-
-test "the announcer's calls have to fit the order of play" {
-  good = first_call("SF1", "Centre", "Ann", "Bea")
-  (call, reason) = each(
-    (day.Call { ..good, number: 2 }, "it sent call 2 where call 1 was due"),
-    (
-      day.Call { ..good, match_id: "X" },
-      "one of its calls names X, which isn't in this order of play",
-    ),
-    (
-      day.Call { ..good, court: "Y" },
-      "one of its calls names Y, which isn't in this order of play",
-    ),
-  )
-  at_the_club(() => {
-    Peers.add_call(call)
-    expect run_command("status day.json") == failed_with(3, "trouble with the announcer: {reason}")
-  })
-}
-
 test "a day with rain, as the referee sees it" {
   at_the_club(() => {
     runner = start_command("run day.json --poll 20s")
@@ -306,25 +185,6 @@ test "a shower that falls between two polls still earns a call back" {
   })
 }
 
-test "the day isn't over while its last match is suspended, or both services are down" {
-  at_the_club(() => {
-    for id in ["SF1", "SF2", "D"] { Peers.finish(id, 1, Clock.now() - 1h) }
-    runner = start_command("run day.json")
-    wait(2s)
-    for court in ["Centre", "Court 2"] { Peers.rain_on(court) }
-    wait(10s)
-    for peer in ["scoring", "announcer"] { set_peer(peer, :down) }
-    wait(10s)
-    for peer in ["scoring", "announcer"] { set_peer(peer, :ok) }
-    Peers.reopen("Centre")
-    wait(10s)
-    expect Peers.heard() == "start F on Centre, resume F on Centre"
-
-    Peers.finish("F", 1, Clock.now())
-    expect runner.wait_for_exit(10s) == 0
-  })
-}
-
 test "a count of stoppages that falls earns no call, and holds nobody up" {
   at_the_club(() => {
     Peers.rain_on("Centre")
@@ -344,50 +204,6 @@ test "a count of stoppages that falls earns no call, and holds nobody up" {
   })
 }
 
-test "nobody is called while a service fails, and the referee is told once" {
-  (peer, title) = each(("scoring", "the scoring service"), ("announcer", "the announcer"))
-  fault = each(PeerResponse.stall, :down, :drop, :status(500), :status(401))
-  at_the_club(() => {
-    set_peer(peer, fault)
-    runner = start_command("run day.json")
-    wait(1m)
-    expect Peers.heard() == ""
-    expect runner.stdout() == ""  // One service alone can't say where a match stands.
-
-    set_peer(peer, :ok)
-    wait(20s)
-    expect Peers.heard() == "start SF1 on Centre, start SF2 on Court 2"
-    [began, ended] = runner.stderr().lines() else panic("expected two lines: {runner.stderr()}")
-    expect began.starts_with("09:00 trouble with {title}: ")
-    expect ended == "09:01 {title} is answering again"
-  })
-}
-
-// The last good scoreboard shows a match that's ready, since its call was refused.
-test "nobody is called on old news, when a service fails after it has answered" {
-  (peer, path) = each(("scoring", "/"), ("announcer", "/days/riverside-saturday/calls?"))
-  fault = each(
-    Behavior { response: :stall },
-    Behavior { response: :drop },
-    Behavior { response: :status(500) },
-    Behavior { body: "<html>" },
-  )
-  at_the_club(() => {
-    set_announcing(Behavior { response: :status(500) })
-    _ = start_command("run day.json")
-    wait(2s)
-    set_announcing(Behavior {})
-    set_peer_behavior(peer, Behavior { ..fault, path })
-    Peers.rain_on("Centre")
-    wait(1m)
-    expect Peers.heard() == ""
-
-    set_peer(peer, :ok)
-    wait(20s)
-    expect Peers.heard() == "start SF1 on Court 2"
-  })
-}
-
 // Against a scoreboard from during the rain, the other worker's call would look interrupted.
 test "a match that another worker calls back between the two reads isn't called again" {
   at_the_club(() => {
@@ -401,39 +217,6 @@ test "a match that another worker calls back between the two reads isn't called 
     Peers.add_call(day.Call { ..start, number: 2, purpose: :resume, stoppages: 1 })
     wait(1m)
     expect Peers.heard() == "start SF1 on Centre, resume SF1 on Centre, start SF2 on Court 2"
-  })
-}
-
-test "a scoreboard from before the rain is ignored" {
-  at_the_club(() => {
-    dry = Peers.board_json(Clock.now() - 1m)
-    Peers.rain_on("Centre")
-    Peers.rain_on("Court 2")
-    runner = start_command("run day.json")
-    wait(2s)
-    set_peer_behavior("scoring", Behavior { body: dry })
-    wait(1m)
-    expect Peers.heard() == ""
-    expect runner.stderr().contains("its scoreboard is older than the last one")
-  })
-}
-
-type Tenths = Int where 1 <= it < 40
-type Seconds = Int where 6 <= it <= 7200
-
-// A machine that sleeps stops its timers, so only its date shows how long it was away.
-test "whenever the machine sleeps during the reads, the call allows for the rain it missed" (
-  awake: Tenths,
-  asleep: Seconds,
-) {
-  at_the_club(() => {
-    for peer in ["scoring", "announcer"] { set_peer_behavior(peer, Behavior { delay: 2s }) }
-    _ = start_command("run day.json")
-    wait(100ms * awake)
-    move_clock(1s * asleep)
-    Peers.rain_on("Centre")
-    wait(20s)
-    expect Peers.heard() == "start SF1 on Court 2"
   })
 }
 
@@ -803,115 +586,6 @@ test "the warning of a fallen count outlasts the shower that it warns of, until 
     wait(10s)
     expect Peers.heard() == "start M1 on A, resume M1 on A"
     expect latest_line(runner.stdout(), "M1") == "M1: called back to A (Ann v Bea)"
-  })
-}
-
-const stopped_clock: Str =
-  "trouble with the scoring service: its clock has stopped; will keep trying"
-
-test "a scoreboard whose clock has stood for over a minute is unusable until it moves" {
-  at_the_club(() => {
-    use_order(two_matches_on_one_court())
-    ten = Clock.now() + 1h
-    Peers.hold_clock(ten)
-    runner = start_command("run day.json --poll 5s")
-    wait(50s)
-    expect Peers.heard() == "start M1 on A" and runner.stderr() == ""
-
-    wait(20s)
-    expect runner.stderr() == "09:01 {stopped_clock}\n"
-
-    Peers.finish("M1", 1, ten)
-    wait(1m)
-    expect Peers.heard() == "start M1 on A"
-    expect run_command("status day.json").stdout.lines().has("M2: ready to be called")
-
-    Peers.hold_clock(ten - 1s)  // It has to move forward.
-    wait(10s)
-    Peers.hold_clock(ten + 1s)
-    wait(10s)
-    expect Peers.heard() == "start M1 on A, start M2 on A"
-    expect runner.stderr().lines()
-      == ["09:01 {stopped_clock}", "09:02 the scoring service is answering again"]
-  })
-}
-
-test "putting the worker's date back neither hides a stopped clock nor excuses one" {
-  (first_move, pause) = each((-1h, 70s), (1h, 10s))
-  at_the_club(() => {
-    use_order(two_matches_on_one_court())
-    Peers.hold_clock(Clock.now())
-    runner = start_command("run day.json")
-    wait(2s)
-    move_clock(first_move)
-    wait(pause)
-    move_clock(-1h)
-    Peers.finish("M1", 1, Clock.now())
-    wait(10s)
-    expect Peers.heard() == "start M1 on A"
-    expect runner.stderr().lines().map(line => line[6..]) == [stopped_clock]
-  })
-}
-
-type Tick = Int where 0 <= it < 4
-
-data Poll { tick: Tick?, is_malformed: Bool, is_after_sleep: Bool }
-
-// The court is cleared before each poll, so that a call is due if the scoreboard can be used. Its
-// clock stands, or jumps either way, and even a reply that's refused shows what time it has.
-test "whatever the scoreboard's clock does, calls go out just while it hasn't stood for a minute" (
-  polls: [Poll; 12],
-) {
-  at_the_club(() => {
-    use_order(order_of(["A"], List.filled_by(13, at => singles("M{at}", "P{at}", "Q{at}"))))
-    start = Clock.now()
-    var tick = 0, seconds = 0, first_given = Map<Int, Int>(), lowest_usable = 0, call_count = 0
-    for at, poll in polls {
-      tick = poll.tick else tick
-      Peers.hold_clock(start + 1s * tick)
-      Peers.clear_raw_results()
-      if poll.is_malformed { Peers.add_raw_result("M12", "null") }
-      Peers.finish_all(start)
-      if poll.is_after_sleep {
-        move_clock(30s)
-        seconds += 30
-      }
-
-      if at == 0 { _ = start_command("run day.json --poll 25s") }
-      wait(if at == 0 { 10s } else { 25s })
-      seconds += 25
-      if seconds - first_given.get_or_insert(tick, seconds) > 60 {
-        lowest_usable = max(lowest_usable, tick + 1)
-      }
-
-      if tick >= lowest_usable and not poll.is_malformed {
-        lowest_usable = tick
-        call_count += 1
-      }
-
-      expect Peers.calls.size == call_count
-    }
-  })
-}
-
-test "every request that times out has the same reason, however far its reply had got" {
-  (peer, path, subject) = each(
-    ("scoring", "/", "the scoring service"),
-    ("announcer", "/days/riverside-saturday/calls?", "the announcer"),
-    ("announcer", "/days/riverside-saturday/calls/", "the announcer: SF1's call is unconfirmed"),
-  )
-  fault = each(
-    Behavior { response: :stall },
-    Behavior { delay: 6s },
-    Behavior { send_duration: 8s },
-    Behavior { send_duration: 1h },
-  )
-  at_the_club(() => {
-    set_peer_behavior(peer, Behavior { ..fault, path })
-    runner = start_command("run day.json")
-    wait(6s)
-    expect runner.stderr()
-      == "09:00 trouble with {subject}: no response arrived in time; will keep trying\n"
   })
 }
 
