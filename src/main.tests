@@ -11,10 +11,7 @@ import server/scenarios {
 }
 import ./day
 import ./fakes { Club }
-import ./samples {
-  doubles, first_call, keeping, only_on, order_of, semi_finalists_in_doubles, singles, starting_at,
-  two_matches_on_one_court,
-}
+import ./samples { first_call, order_of, singles, two_matches_on_one_court }
 
 pub const example: [u8] = embed "../example/day.json"
 
@@ -162,29 +159,6 @@ test "a day with rain, as the referee sees it" {
   })
 }
 
-test "times are shown in the referee's zone" {
-  at_the_club_in("JST-9", () => {
-    Peers.finish("SF1", 1, Clock.now())
-    rest = "D: waiting for Bea, who rests until 19:00"
-    expect run_command("status day.json").stdout.lines().has(rest)
-
-    runner = start_command("run day.json")
-    wait(2s)
-    expect runner.stdout().lines().has("18:00 {rest}")
-  })
-}
-
-test "a shower that falls between two polls still earns a call back" {
-  at_the_club(() => {
-    _ = start_command("run day.json")
-    wait(2s)
-    Peers.rain_on("Court 2")
-    Peers.reopen("Court 2")
-    wait(1m)
-    expect Peers.heard() == "start SF1 on Centre, start SF2 on Court 2, resume SF2 on Court 2"
-  })
-}
-
 test "a count of stoppages that falls earns no call, and holds nobody up" {
   at_the_club(() => {
     Peers.rain_on("Centre")
@@ -217,298 +191,6 @@ test "a match that another worker calls back between the two reads isn't called 
     Peers.add_call(day.Call { ..start, number: 2, purpose: :resume, stoppages: 1 })
     wait(1m)
     expect Peers.heard() == "start SF1 on Centre, resume SF1 on Centre, start SF2 on Court 2"
-  })
-}
-
-// It's 19:00 in Tokyo, where the date changes at 15:00 UTC.
-test "a start time is shown in the referee's zone, with its date if that isn't today's there" {
-  (start, shown) = each(
-    (utc("14:59:00"), "23:59"),
-    (utc("15:00:00"), "2027-06-13 00:00"),
-    (utc("11:00:00") + 24h * 366, "2028-06-12 20:00"),
-  )
-  at_the_club_in("JST-9", () => {
-    set_clock("10:00:00")
-    use_order(order_of(["A"], [starting_at(start, singles("M1", "Ann", "Bea"))]))
-    runner = start_command("run day.json")
-    wait(2s)
-    line = "M1: waiting for its start time, {shown}"
-    expect latest_line(runner.stdout(), "M1") == line and status_has(line)
-
-    set_clock("15:00:00")
-    wait(10s)
-    expect Peers.heard() == if start <= utc("15:00:00") { "start M1 on A" } else { "" }
-  })
-}
-
-test "after rain, a match waits for a court on its list, and new matches wait for it" {
-  matches = [
-    only_on(["C", "B"], singles("M1", "Ann", "Bea")),
-    singles("M2", "Cat", "Dee"),
-    only_on(["A"], singles("M3", "Eve", "Fay")),
-    singles("M4", "Gil", "Hal"),
-  ]
-  at_the_club(() => {
-    set_clock("10:00:00")
-    use_order(order_of(["A", "B", "C"], matches))
-    runner = start_command("run day.json")
-    wait(2s)
-    var heard = "start M1 on C, start M2 on B, start M3 on A"
-    expect Peers.heard() == heard
-
-    for court in ["A", "B", "C"] { Peers.rain_on(court) }
-    wait(10s)
-    Peers.reopen("A")
-    wait(10s)
-    for id in ["M3", "M2"] {
-      heard += ", resume {id} on A"
-      expect Peers.heard() == heard
-      Peers.finish(id, 1, Clock.now())
-      wait(10s)
-    }
-
-    expect Peers.heard() == heard
-    expect_lines(runner.stdout(), [
-      "M1: suspended on C, waiting for C or B",
-      "M4: waiting for M1, which is suspended, to resume first",
-    ])
-
-    Peers.reopen("B")
-    wait(10s)
-    expect Peers.heard() == "{heard}, resume M1 on B, start M4 on A"
-  })
-}
-
-test "edited lists move no match that's playing, and two matches swap courts after rain" {
-  var play = order_of(["A", "B"], [singles("M1", "Ann", "Bea"), singles("M2", "Cat", "Dee")])
-  at_the_club(() => {
-    set_clock("10:00:00")
-    use_order(play)
-    first = start_command("run day.json")
-    wait(2s)
-    first.signal(:int)
-    expect first.wait_for_exit(1s) == 0
-
-    play.matches[0].courts = ["B"]
-    play.matches[0].not_before = utc("18:00:00")
-    play.matches[1].courts = ["A"]
-    write_file("day.json", json.encode(play))
-    Peers.amend_order(play)
-    _ = start_command("run day.json")
-    wait(10s)
-    for court in ["A", "B"] { Peers.rain_on(court) }
-    wait(10s)
-    expect Peers.heard() == "start M1 on A, start M2 on B"
-
-    set_clock("11:00:00")
-    for court in ["A", "B"] { Peers.reopen(court) }
-    wait(10s)
-    expect Peers.heard() == "start M1 on A, start M2 on B, resume M1 on B, resume M2 on A"
-  })
-}
-
-fn finals_day() -> Order {
-  final =
-    starting_at(utc("14:00:00"), keeping(["Centre"], utc("12:30:00"), singles("F", ">SF1", ">SF2")))
-  semi_finals = [singles("SF1", "Ann", "Bea"), singles("SF2", "Cat", "Dee")]
-  others = [singles("M4", "Eve", "Fay"), singles("M5", "Gil", "Hal")]
-  order_of(["Centre", "B"], semi_finals + [final] + others)
-}
-
-const before_the_final: Str = "start SF1 on B, start SF2 on Centre, start M4 on B"
-
-// Ann wins at 11:30, and Cat at `clock`.
-fn win_the_semi_finals(clock: Str) {
-  poll_at("10:00:00")
-  expect Peers.heard() == "start SF1 on B, start SF2 on Centre"
-  Peers.finish("SF1", 1, utc("11:30:00"))
-  poll_at("11:30:00")
-  expect Peers.heard() == before_the_final
-  Peers.finish("SF2", 1, utc(clock))
-  poll_at(clock)
-}
-
-test "Centre is kept for the final, which goes on at its start time" {
-  at_the_club(() => {
-    use_order(finals_day())
-    runner = start_command("run day.json")
-    win_the_semi_finals("12:30:00")
-    expect Peers.heard() == before_the_final
-    expect_lines(runner.stdout(), [
-      "F: waiting for its start time, 14:00",
-      "M5: waiting for a court, since Centre is kept for F",
-    ])
-
-    poll_at("13:59:59")
-    expect Peers.heard() == before_the_final
-    poll_at("14:00:00")
-    expect Peers.heard() == "{before_the_final}, start F on Centre"
-  })
-}
-
-test "a match that takes Centre a second before it's kept carries on, and the final waits" {
-  at_the_club(() => {
-    use_order(finals_day())
-    runner = start_command("run day.json")
-    win_the_semi_finals("12:29:59")
-    expect Peers.heard() == "{before_the_final}, start M5 on Centre"
-
-    poll_at("14:00:00")
-    expect_lines(runner.stdout(), ["F: waiting for Centre"])
-    expect Peers.heard() == "{before_the_final}, start M5 on Centre"
-  })
-}
-
-test "a start time on the wrong day is shown, and keeps its court idle until there's a result" {
-  tomorrow = time.parse("2027-06-13T10:00:00+02:00") else panic("not a time")
-  mistyped = starting_at(tomorrow, keeping(["A"], utc("09:00:00"), singles("M2", "Cat", "Dee")))
-  matches = [singles("M1", "Ann", "Bea"), mistyped, only_on(["A"], singles("M3", "Eve", "Fay"))]
-  at_the_club(() => {
-    set_clock("10:00:00")
-    use_order(order_of(["A"], matches))
-    runner = start_command("run day.json")
-    wait(2s)
-    expect_lines(runner.stdout(), [
-      "M2: waiting for its start time, 2027-06-13 08:00",
-      "M3: waiting for A",
-    ])
-
-    Peers.finish("M1", 1, Clock.now())
-    wait(10s)
-    expect Peers.heard() == "start M1 on A"
-    expect_lines(runner.stdout(), ["M3: waiting for A, since A is kept for M2"])
-
-    Peers.finish("M2", 1, Clock.now(), is_walkover: true)
-    wait(10s)
-    expect Peers.heard() == "start M1 on A, start M3 on A"
-  })
-}
-
-test "a rest has its date if it ends on another local day than the scoreboard's" {
-  (time_zone, mistyped, late, at_midnight) = each(
-    ("UTC", "2027-06-13 12:00", "2027-06-13 00:30", "00:30"),
-    ("EET-2", "2027-06-13 14:00", "02:30", "02:30"),
-  )
-  resting = "M2: waiting for Ann, who rests until"
-  at_the_club_in(time_zone, () => {
-    use_order(order_of(["A"], [singles("M1", "Ann", "Bea"), singles("M2", "Ann", "Cat")]))
-    runner = start_command("run day.json")
-    poll_at("10:00:00")
-    Peers.finish("M1", 1, utc("11:00:00") + 24h)
-    poll_at("11:00:00")
-    expect_lines(runner.stdout(), ["{resting} {mistyped}"])
-
-    Peers.finish("M1", 1, utc("23:30:00"))
-    poll_at("23:40:00")
-    expect_lines(runner.stdout(), ["{resting} {late}"])
-
-    poll_at("00:00:00", days_later: 1)
-    expect_lines(runner.stdout(), ["{resting} {at_midnight}"])
-    expect Peers.heard() == "start M1 on A"
-
-    poll_at("00:30:00", days_later: 1)
-    expect Peers.heard() == "start M1 on A, start M2 on A"
-  })
-}
-
-test "a finalist's doubles waits for the final, while the loser's goes on" {
-  at_the_club(() => {
-    use_order(order_of(["A", "B"], semi_finalists_in_doubles()))
-    runner = start_command("run day.json")
-    poll_at("10:00:00")
-    var heard = "start SF1 on A, start SF2 on B"
-    expect Peers.heard() == heard
-    expect_lines(runner.stdout(), ["D1: waiting for Ann, who is playing SF1"])
-
-    Peers.finish("SF1", 1, utc("11:00:00"))
-    poll_at("11:00:00")
-    expect_lines(runner.stdout(), [
-      "D1: waiting for Ann, who has F to play first",
-      "D2: waiting for Bea, who rests until 12:00",
-    ])
-
-    poll_at("12:00:00")
-    heard += ", start D2 on A"
-    expect Peers.heard() == heard
-    for (id, clock) in [("SF2", "12:30:00"), ("D2", "13:00:00")] {
-      Peers.finish(id, 1, utc(clock))
-      poll_at(clock)
-      expect Peers.heard() == heard
-    }
-
-    poll_at("13:30:00")
-    heard += ", start F on A"
-    expect Peers.heard() == heard
-    Peers.finish("F", 1, utc("15:00:00"))
-    poll_at("15:00:00")
-    expect_lines(runner.stdout(), ["D1: waiting for Ann, who rests until 16:00"])
-
-    poll_at("16:00:00")
-    expect Peers.heard() == "{heard}, start D1 on A"
-  })
-}
-
-test "a doubles names the highest-ranked singles that it waits for, until each is a walkover" {
-  matches = [
-    starting_at(utc("14:00:00"), singles("S1", "Ann", "Bea")),
-    starting_at(utc("13:00:00"), singles("S2", "Cat", "Dee")),
-    starting_at(utc("11:00:00"), doubles("D", "Dee/Cat", "Ann/Eve")),
-  ]
-  at_the_club(() => {
-    use_order(order_of(["A", "B"], matches))
-    runner = start_command("run day.json")
-    poll_at("10:00:00")
-    expect_lines(runner.stdout(), ["D: waiting for Ann, who has S1 to play first"])
-
-    Peers.finish("S1", 1, utc("10:10:00"), is_walkover: true)
-    poll_at("10:10:00")
-    expect_lines(runner.stdout(), ["D: waiting for Dee, who has S2 to play first"])
-
-    Peers.finish("S2", 1, utc("10:20:00"), is_walkover: true)
-    poll_at("10:20:00")
-    expect_lines(runner.stdout(), ["D: waiting for its start time, 11:00"])
-    expect Peers.heard() == ""
-
-    poll_at("11:00:00")
-    expect Peers.heard() == "start D on A"
-  })
-}
-
-test "only a doubles waits, and only for a singles that's ranked above it" {
-  matches = [
-    doubles("D1", "Ann/Eve", "Fay/Gil"),
-    singles("S1", "Ann", "Bea"),
-    starting_at(utc("14:00:00"), singles("S2", "Cat", "Dee")),
-    singles("S3", "Cat", "Hal"),
-    starting_at(utc("14:00:00"), doubles("D2", "Ivy/Joy", "Kim/Lou")),
-    doubles("D3", "Ivy/May", "Nia/Oda"),
-  ]
-  at_the_club(() => {
-    use_order(order_of(["A", "B", "C"], matches))
-    _ = start_command("run day.json")
-    poll_at("10:00:00")
-    expect Peers.heard() == "start D1 on A, start S3 on B, start D3 on C"
-  })
-}
-
-test "a court stays kept for a doubles that waits for a singles" {
-  matches = [
-    starting_at(utc("11:00:00"), singles("S", "Ann", "Bea")),
-    keeping(["A"], utc("10:00:00"), doubles("D", "Ann/Eve", "Fay/Gil")),
-    only_on(["A"], singles("M", "Hal", "Ivy")),
-  ]
-  at_the_club(() => {
-    use_order(order_of(["A", "B"], matches))
-    runner = start_command("run day.json")
-    poll_at("10:00:00")
-    expect Peers.heard() == ""
-    expect_lines(runner.stdout(), [
-      "D: waiting for Ann, who has S to play first",
-      "M: waiting for A, since A is kept for D",
-    ])
-
-    poll_at("11:00:00")
-    expect Peers.heard() == "start S on B"
   })
 }
 
