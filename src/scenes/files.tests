@@ -4,8 +4,8 @@ import ../fakes { Club }
 import ../main {
   at_the_club, example, example_order, failed_with, use_order, utc, without_services,
 }
-import ../order { Fixture, Order }
-import ../samples { doubles, order_of, semi_finalists_in_doubles, singles, starting_at }
+import ../order { Fixture, Order, Rest }
+import ../samples { doubles, only_on, order_of, semi_finalists_in_doubles, singles, starting_at }
 
 with scenarios
 with Peers = Club(example_order())
@@ -13,9 +13,17 @@ with Peers = Club(example_order())
 // The example, with more fields for its final.
 fn with_final(fields: Str) -> List<u8> { example.replace(`"id": "F"`, `"id": "F", ` + fields) }
 
-fn check_sunday(matches: [Fixture]) -> CommandResult {
-  use_order(Order { ..order_of(["Centre", "Court 2"], matches), day: "sun" })
+fn check_order(play: Order) -> CommandResult {
+  use_order(play)
   run_command("check day.json")
+}
+
+fn check_sunday(matches: [Fixture]) -> CommandResult {
+  check_order(Order { ..order_of(["Centre", "Court 2"], matches), day: "sun" })
+}
+
+fn monday(courts: [Str], matches: [Fixture]) -> Order {
+  Order { ..order_of(courts, matches), day: "mon" }
 }
 
 test "check sums up a good file, and says what's wrong with a bad one" {
@@ -26,6 +34,24 @@ test "check sums up a good file, and says what's wrong with a bad one" {
     write_file("day.json", example.replace(`"id": "SF2"`, `"id": "SF1"`))
     expect run_command("check day.json") == failed_with(2, "the match SF1 is listed twice")
     expect run_command("check x") == failed_with(2, `"x": no such file or folder`)
+  })
+}
+
+test "check takes a day with no rest or no match, and players whose names are only alike" {
+  one_match = monday(["A"], [singles("M1", "Ann", "Bea")])
+  alike = [
+    singles("M1", "Łukasz", "Lukasz"),
+    singles("M2", "Ann Lee", "LEE Ann"),
+    singles("M3", "Kim", "Kim+"),
+  ]
+  no_rest = Rest { after_singles: 0, after_doubles: 0 }
+  (play, summary) = each(
+    (Order { ..one_match, rest_minutes: no_rest }, "1 match on 1 court"),
+    (monday(["A", "B"], []), "0 matches on 2 courts"),
+    (monday(["A", "B"], alike), "3 matches on 2 courts"),
+  )
+  without_services(() => {
+    expect check_order(play) == CommandResult { stdout: "mon: {summary}\n" }
   })
 }
 
@@ -46,6 +72,7 @@ test "check takes a ladder, and a round robin whose players are listed by name" 
 test "check sums up a file with a start time and a kept court as it does any other" {
   fields = each(
     `"not_before": "2027-06-12T15:00:00+01:00", "courts": ["Centre"], "keep_from": "2027-06-12T12:30:00Z"`,
+    `"not_before": "2027-06-14T12:00:00Z", "courts": ["Court 2"], "keep_from": "2027-06-14T15:00:00+01:00"`,
     `"courts": ["Court 2", "Centre"]`,
     `"not_before": null, "courts": null, "keep_from": null`,
   )
@@ -72,6 +99,25 @@ test "check takes a player's singles and doubles in either order, but not in two
     expect check_sunday([single, doubles("D", "ANN/Eve", "Fay/Gil")])
       == failed_with(2, `"Ann" and "ANN" look like the same player`)
   })
+}
+
+test "check refuses a respelled court or a mixed feeder, and names a bad list before a repeated feeder" {
+  qualifier = singles("Q1", "Ann", "Bea")
+  two_mistakes = [
+    qualifier,
+    singles("SF1", ">Q1", "Cat"),
+    singles("SF2", ">Q1", "Dee"),
+    only_on(["Annexe"], singles("M4", "Eve", "Fay")),
+  ]
+  (play, message) = each(
+    (monday(["Court 2", "COURT2"], [qualifier]), "the court COURT2 is listed twice"),
+    (
+      monday(["A"], [qualifier, doubles("D1", ">Q1", "Cat/Dee")]),
+      "D1 and its feeder Q1 mix singles and doubles",
+    ),
+    (monday(["A", "B"], two_mistakes), `M4 lists "Annexe", which isn't one of the file's courts`),
+  )
+  without_services(() => { expect check_order(play) == failed_with(2, message) })
 }
 
 test "a file that spells a player in two ways is neither checked, shown nor run" {
@@ -142,5 +188,14 @@ test "a bad or missing list of courts is refused by every command, which names t
 test "the services have to be named" {
   without_services(() => {
     expect run_command("status day.json") == failed_with(2, "SCORING_URL isn't set")
+  })
+}
+
+test "run refuses a poll of no time" {
+  at_the_club(() => {
+    use_order(monday(["A"], [singles("M1", "Ann", "Bea")]))
+    refusal = run_command("run day.json --poll 0s")
+    expect refusal.exit_code == 2 and refusal.stdout == "" and not Peers.was_asked
+    expect refusal.stderr.contains("--poll") and refusal.stderr.contains("must be more than 0s")
   })
 }
