@@ -1,6 +1,6 @@
 // The order of play: the referee's file of courts, rest periods and ranked matches.
 import json { Json }
-import unicode
+import ./spelling { court_key, player_key }
 
 // The name of a player, a court or a match.
 pub type Name = Text
@@ -133,7 +133,7 @@ fn check_courts(courts: [Name]) {
   if courts.is_empty() { fail Mistake.no_courts }
   var seen = Set<Text>()
   for court in courts {
-    if not seen.add(spelling_key(court)) { fail Mistake.repeated_court(court) }
+    if not seen.add(court_key(court)) { fail Mistake.repeated_court(court) }
   }
 }
 
@@ -164,46 +164,6 @@ fn check_spellings(matches: [Fixture]) {
       }
     }
   }
-}
-
-// Names have the same key if they differ only in case, spacing or invisible characters.
-fn spelling_key(name: Name) -> Text {
-  var visible = ""
-  for c in name.chars {
-    if not c.is_space() and not unicode.is_default_ignorable(c) { visible.push_char(c) }
-  }
-
-  // Turkish pairs ı with I and i with İ, which name_key doesn't, so all four become i.
-  unicode.name_key(visible).replace("ı", "i").replace("i\u{307}", "i")
-}
-
-// Players' names also have the same key if they differ in punctuation or Latin letters' accents.
-fn player_key(name: Name) -> Text {
-  var unpunctuated = ""
-  for c in spelling_key(name).chars {
-    if not is_punctuation(c) { unpunctuated.push_char(c) }
-  }
-
-  // NFD puts each accent after its letter, as a character that inherits that letter's script.
-  var key = "", is_latin = false
-  for c in unicode.nfd(unpunctuated).chars {
-    match unicode.script(c) {
-      :inherited => if is_latin { continue }
-      script => is_latin = script is :latin
-    }
-
-    key.push_char(c)
-  }
-
-  key
-}
-
-// People type these for an apostrophe or a hyphen, though Unicode calls them symbols or letters.
-const punctuation_lookalikes: Str =
-  "`´\u{2b9}\u{2bb}\u{2bc}\u{2bd}\u{2be}\u{2bf}\u{2c8}\u{2ca}\u{2cb}\u{2212}"
-
-fn is_punctuation(c: Char) -> Bool {
-  unicode.category(c).label.starts_with("P") or punctuation_lookalikes.chars.has(c)
 }
 
 // Everyone who could play in a match, however its feeders end.
