@@ -12,6 +12,7 @@ import ./day { Call }
 import ./ledger { Ledger }
 import ./narrator { Narrator }
 import ./order { Order }
+import ./order_file
 import ./printer { Printer }
 import ./report
 import ./schedule
@@ -63,7 +64,7 @@ type Failure = bad_input(Text) | no_answer(Text)
 
 fn read_order(file: cli.File) -> Order {
   source = io.read(file.path()) catch e { fail Failure.bad_input("{e}") }
-  order.parse(source) catch e { fail Failure.bad_input("{e}") }
+  order_file.parse(source) catch e { fail Failure.bad_input("{e}") }
 }
 
 fn start_watch(file: cli.File) -> Watch {

@@ -13,7 +13,7 @@ import ./samples { first_call }
 pub const example: [u8] = embed "../example/day.json"
 
 pub fn example_order() -> Order {
-  order.parse(example) catch _ { panic("the example is valid") }
+  order_file.parse(example) catch _ { panic("the example is valid") }
 }
 
 with scenarios

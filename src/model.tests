@@ -4,6 +4,7 @@ import json
 import zone { Zone }
 import ./day { Call, Day, SideNumber }
 import ./order { Fixture, Name, Order, Side }
+import ./order_file
 import ./report
 import ./samples
 import ./schedule
@@ -180,7 +181,7 @@ fn with_terms(take play: Order, terms: [Terms; 16]) -> Order {
     }
   }
 
-  order.parse(json.encode(play)) catch e { panic("a good file was refused: {e}") }
+  order_file.parse(json.encode(play)) catch e { panic("a good file was refused: {e}") }
 }
 
 // Picks from 9 players, so that they clash, or else an earlier match. Skips what can't be played.
@@ -200,7 +201,10 @@ fn draw(entries: [Entry]) -> Order {
 
     var fixture = samples.singles("M{play.matches.size}", sides[0], sides[1])
     if entry.is_doubles { fixture.kind = :doubles }
-    play = order.parse(json.encode(Order { ..play, matches: play.matches + [fixture] })) catch _ {
+    play = order_file.parse(json.encode(Order {
+      ..play,
+      matches: play.matches + [fixture],
+    })) catch _ {
       continue
     }
   }

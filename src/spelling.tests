@@ -1,6 +1,7 @@
 // These go through the file's checks, so they also test which key each kind of name is given.
 import json
-import ./order { Fixture, Name, complaint, draw_complaint }
+import ./order { Fixture, Name }
+import ./order_file { complaint, draw_complaint }
 import ./samples { doubles, order_of, singles }
 
 test "a player has one spelling" {

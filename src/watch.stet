@@ -3,7 +3,7 @@
 import ./bulletin { Bulletin }
 import ./day { Call, Day, Scoreboard }
 import ./ledger { Ledger }
-import ./order { Order, has_one_place_per_win, is_playable }
+import ./order { Order, is_valid }
 import ./pulse { Instant, Pulse }
 import ./services { Services }
 
@@ -26,10 +26,10 @@ pub type Watch {
   has_read_calls: Bool = false,
   board: Scoreboard? = none,
 }
-  claim is_playable(@play) and has_one_place_per_win(@play.matches)
+  claim is_valid(@play)
 
 pub fn Watch.new(play: Order, services: Services) -> Watch {
-  proved require is_playable(play) and has_one_place_per_win(play.matches)
+  proved require is_valid(play)
 
   Watch { play, services, ledger: Ledger(), pulse: Pulse() }
 }

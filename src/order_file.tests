@@ -1,3 +1,4 @@
+import ./order { Rest }
 import ./samples { doubles, only_on, order_of, singles }
 
 const example: [u8] = embed "../example/day.json"
