@@ -1,7 +1,7 @@
 // Where each match stands. This is worked out afresh from the order of play, the calls that were
 // announced and the scoreboard, so the worker has nothing of its own to save or to lose.
 import json { Json }
-import ./order { Fixture, Kind, Name, Order, Side }
+import ./order { Fixture, Name, Order, Side }
 import ./places { is_in, place }
 
 pub type Purpose = start | resume
@@ -35,92 +35,77 @@ pub data Scoreboard { as_of: Moment, courts: Map<Name, Court>, results: Map<Name
 // A match that's playing or suspended holds its latest call.
 pub type Phase = uncalled | playing(Call) | suspended(Call) | finished(Outcome)
 
-// A side is `winner_of` only while that winner isn't known. `players` is everyone who is known to
-// be in the match or was ever called to it, which differ if a feeder's result was corrected.
+// A match, and what the day has made of it. Unlike the fixture's, one of these `sides` is
+// `winner_of` only while that winner isn't known. `players` is everyone who is known to be in the
+// match or was ever called to it, which differ if a feeder's result was corrected.
 pub data Standing {
-  id: Name,
+  fixture: read Fixture,
   rank: Size,
-  kind: Kind,
   sides: [Side; 2],
   players: List<Name>,
   phase: Phase,
   rest: Duration,
-  not_before: Moment?,
-  courts: List<Text>?,
-  keep_from: Moment?,
 }
 
 // `matches` is in order of rank, and `courts` in order of preference.
 pub data Day { matches: List<Standing>, courts: List<Name>, board: Scoreboard, calls: List<Call> }
 
 pub fn Day.new(play: Order, calls: [Call], board: Scoreboard) -> Day {
+  from play
   claim mirrors(result, play, calls, board)
 
   var matches = List<Standing>()
   for rank, fixture in play.matches {
     invariant matches.size == rank
-    invariant every at in 0..rank { describes(matches[at], play.matches[at], play, calls, board) }
-    invariant every at in 0..rank { has_terms_of(matches[at], at, play.matches[at]) }
-    invariant every at in 0..rank { is_filled(matches[at], at, play, calls, board) }
+    invariant every at in 0..rank { has_right_fixture(matches[at], at, play) }
+    invariant every at in 0..rank { has_right_phase_and_rest(matches[at], play, calls, board) }
+    invariant every at in 0..rank { has_right_players(matches[at], at, play, calls, board) }
 
     latest = calls.last_where(call => call.match_id == fixture.id)
     first = settle(fixture.sides[0], matches, latest?.sides[0])
     second = settle(fixture.sides[1], matches, latest?.sides[1])
     matches.push(Standing {
-      id: fixture.id,
+      fixture,
       rank,
-      kind: fixture.kind,
       sides: [first, second],
       players: known_players(first) + known_players(second) + called_players(fixture.id, calls),
-      phase: phase_of(fixture.id, calls, board),
+      phase: phase_of(fixture.id, latest, board),
       rest: rest_after(fixture, play),
-      not_before: fixture.not_before,
-      courts: fixture.courts,
-      keep_from: fixture.keep_from,
     })
   }
 
   Day { matches, courts: play.courts, board, calls }
 }
 
+// The day is the one that follows from this order of play, these calls and this scoreboard.
 pub spec fn mirrors(today: Day, play: Order, calls: [Call], board: Scoreboard) -> Bool {
   identical(today.board, board)
     and today.calls == calls
     and today.courts == play.courts
     and today.matches.size == play.matches.size
-    and every at, fixture in play.matches {
-      describes(today.matches[at], fixture, play, calls, board)
-        and has_terms_of(today.matches[at], at, fixture)
-        and is_filled(today.matches[at], at, play, calls, board)
+    and every at, standing in today.matches {
+      has_right_fixture(standing, at, play)
+        and has_right_phase_and_rest(standing, play, calls, board)
+        and has_right_players(standing, at, play, calls, board)
     }
 }
 
-spec fn describes(
+spec fn has_right_fixture(standing: Standing, rank: Int, play: Order) -> Bool {
+  standing.rank == rank and play.matches.get(rank) == standing.fixture
+}
+
+spec fn has_right_phase_and_rest(
   standing: Standing,
-  fixture: Fixture,
   play: Order,
   calls: [Call],
   board: Scoreboard,
 ) -> Bool {
-  standing.id == fixture.id
-    and standing.phase == phase_of(fixture.id, calls, board)
-    and standing.rest == rest_after(fixture, play)
-    and every call in calls {
-      if call.match_id == fixture.id {
-        every player in call.sides[0] + call.sides[1] { standing.players.has(player) }
-      }
-    }
+  latest = calls.last_where(call => call.match_id == standing.fixture.id)
+  standing.phase == phase_of(standing.fixture.id, latest, board)
+    and standing.rest == rest_after(standing.fixture, play)
 }
 
-spec fn has_terms_of(standing: Standing, rank: Int, fixture: Fixture) -> Bool {
-  standing.rank == rank
-    and standing.kind == fixture.kind
-    and standing.not_before == fixture.not_before
-    and standing.courts == fixture.courts
-    and standing.keep_from == fixture.keep_from
-}
-
-spec fn is_filled(
+spec fn has_right_players(
   standing: Standing,
   rank: Int,
   play: Order,
@@ -142,9 +127,9 @@ pub fn Day.is_over(self) -> Bool { @matches.all(standing => standing.phase is :f
 
 pub fn Call.players(self) -> List<Name> { @sides[0] + @sides[1] }
 
-fn phase_of(id: Name, calls: [Call], board: Scoreboard) -> Phase {
+fn phase_of(id: Name, latest_call: Call?, board: Scoreboard) -> Phase {
   if board.results.get(id) is some(outcome) { return :finished(outcome) }
-  latest = calls.last_where(call => call.match_id == id) else return :uncalled
+  latest = latest_call else return :uncalled
 
   // A count that has fallen was corrected or reset, which doesn't stop play.
   is_stopped = board.courts.get(latest.court) is some(court)
@@ -156,7 +141,8 @@ fn phase_of(id: Name, calls: [Call], board: Scoreboard) -> Phase {
 // called, the place stays with those who were called.
 fn settle(side: Side, earlier: [Standing], called: List<Name>?) -> Side {
   :winner_of(id) = side else return side
-  feeder = earlier.first_where(standing => standing.id == id) else panic("a feeder is listed first")
+  feeder = earlier.first_where(standing => standing.fixture.id == id)
+    else panic("a feeder is listed first")
   settled = if feeder.phase is :finished(outcome) { feeder.sides[outcome.winner - 1] } else { side }
   if settled is :winner_of(_) and called is some(players) { :players(players) } else { settled }
 }

@@ -11,7 +11,7 @@ import zone { Zone }
 import ./day { Call }
 import ./ledger { Ledger }
 import ./narrator { Narrator }
-import ./order { Order }
+import ./order { Order, is_valid }
 import ./order_file
 import ./printer { Printer }
 import ./report
@@ -67,8 +67,9 @@ fn read_order(file: cli.File) -> Order {
   order_file.parse(source) catch e { fail Failure.bad_input("{e}") }
 }
 
-fn start_watch(file: cli.File) -> Watch {
-  play = read_order(file)
+fn start_watch(play: Order) -> Watch {
+  proved require is_valid(play)
+
   Watch(play, Services.from_env() catch e { fail Failure.bad_input("{e}") })
 }
 
@@ -149,8 +150,8 @@ fn perform(command: Command) -> Exit {
   with Http = client.new_pool(quiet: true) {
     match command {
       :check(file) => check(read_order(file))
-      :status(file) => status(start_watch(file), local_zone())
-      :run(file, pace) => return run(start_watch(file), local_zone(), pace.poll)
+      :status(file) => status(start_watch(read_order(file)), local_zone())
+      :run(file, pace) => return run(start_watch(read_order(file)), local_zone(), pace.poll)
     }
   }
 

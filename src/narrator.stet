@@ -30,8 +30,8 @@ pub fn Narrator.note(edit self, today: Day, is_calling: Bool) {
   for standing in today.matches {
     if is_calling and standing.phase is :uncalled { continue }
     @remember_fallen_count(today, standing)
-    line = report.match_line(today, standing, @local, @warned_calls.get(standing.id))
-    @note_line(stamp, :fixture(standing.id), line)
+    line = report.match_line(today, standing, @local, @warned_calls.get(standing.fixture.id))
+    @note_line(stamp, :fixture(standing.fixture.id), line)
   }
 }
 
@@ -39,9 +39,9 @@ pub fn Narrator.note(edit self, today: Day, is_calling: Bool) {
 fn Narrator.remember_fallen_count(edit self, today: Day, standing: Standing) {
   match standing.phase {
     :playing(latest) => if report.has_count_fallen(today, latest) {
-      @warned_calls[standing.id] = latest.number
+      @warned_calls[standing.fixture.id] = latest.number
     }
-    :finished(_) => _ = @warned_calls.swap_remove(standing.id)
+    :finished(_) => _ = @warned_calls.swap_remove(standing.fixture.id)
     :uncalled | :suspended(_) => {}
   }
 }

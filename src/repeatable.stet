@@ -96,14 +96,10 @@ spec fn agree(one: Day, other: Day) -> Bool {
     and one.matches.size == other.matches.size
     and every at, standing in one.matches {
       twin = other.matches[at]
-      standing.id == twin.id
+      standing.fixture == twin.fixture
         and standing.phase == twin.phase
         and standing.rest == twin.rest
         and standing.rank == twin.rank
-        and standing.kind == twin.kind
-        and standing.not_before == twin.not_before
-        and standing.courts == twin.courts
-        and standing.keep_from == twin.keep_from
         and named(standing.sides[0]) == named(twin.sides[0])
         and named(standing.sides[1]) == named(twin.sides[1])
         and every player: Name { standing.players.has(player) == twin.players.has(player) }

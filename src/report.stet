@@ -21,7 +21,7 @@ pub fn match_line(today: Day, standing: Standing, local: Zone, warned_call: Int?
     }
   }
 
-  (["{standing.id}: {state}"] + warnings(today, standing, warned_call)).join("; ")
+  (["{standing.fixture.id}: {state}"] + warnings(today, standing, warned_call)).join("; ")
 }
 
 pub fn unconfirmed_line(call: Call) -> Text {
@@ -40,7 +40,7 @@ fn call_text(call: Call) -> Text {
 // What has changed since a match's latest call that the referee should know of.
 fn warnings(today: Day, standing: Standing, warned_call: Int?) -> List<Text> {
   if standing.phase is :uncalled { return [] }
-  latest = today.calls.last_where(call => call.match_id == standing.id) else return []
+  latest = today.calls.last_where(call => call.match_id == standing.fixture.id) else return []
   var found = List<Text>()
   for at, called in latest.sides {
     if standing.sides[at] is :players(players) and Set.of(players) != Set.of(called) {
@@ -94,7 +94,7 @@ fn hold_text(hold: Hold, standing: Standing, as_of: Moment, local: Zone) -> Text
 }
 
 fn courts_text(standing: Standing) -> Text {
-  if standing.courts is some(list) { list.join(" or ") } else { "a court" }
+  if standing.fixture.courts is some(list) { list.join(" or ") } else { "a court" }
 }
 
 // A time on another day has its date, so that a mistyped one is seen.

@@ -34,7 +34,7 @@ pub fn next_call(today: Day) -> Call? {
   // A new match that could go on is never left waiting, and never overtaken.
   claim every rank, standing in today.matches {
     if could_start(today, standing) {
-      result is some(call) and any at in 0..=rank { today.matches[at].id == call.match_id }
+      result is some(call) and any at in 0..=rank { today.matches[at].fixture.id == call.match_id }
     }
   }
 
@@ -43,7 +43,7 @@ pub fn next_call(today: Day) -> Call? {
     if could_resume(today, standing) {
       result is some(call)
         and call.purpose is :resume
-        and any at in 0..=rank { today.matches[at].id == call.match_id }
+        and any at in 0..=rank { today.matches[at].fixture.id == call.match_id }
     }
   }
 
@@ -98,21 +98,21 @@ pub fn verdict(today: Day, standing: Standing) -> Verdict {
   // A call back can't wait for a singles, since the singles may be waiting for it to resume.
   if is_new and singles_first(today, standing, first + second) is some(hold) { return :held(hold) }
   rest = longest_rest(today, first + second)
-  if is_new and standing.not_before is some(start) and today.board.as_of < start {
+  if is_new and standing.fixture.not_before is some(start) and today.board.as_of < start {
     rests_longer = rest is some(:resting(_, until)) and until > start
     if not rests_longer { return :held(:start_time(start)) }
   }
 
   if rest is some(hold) { return :held(hold) }
   if is_new and today.matches.first_where(other => other.phase is :suspended(_)) is some(other) {
-    return :held(:suspended_first(other.id))
+    return :held(:suspended_first(other.fixture.id))
   }
 
   court = court_for(today, standing) else return :held(court_hold(today, standing))
   state = today.board.courts.get(court) else panic("a free court is on the scoreboard")
   :ready(Call {
     number: today.calls.size + 1,
-    match_id: standing.id,
+    match_id: standing.fixture.id,
     purpose: if is_new { :start } else { :resume },
     court: Name(court),
     sides: [first, second],
@@ -125,7 +125,7 @@ fn on_court(today: Day, players: [Name]) -> Hold? {
 
   for other in today.matches {
     if other.phase is :playing(_) and shared_player(other, players) is some(player) {
-      return :on_court(player, other.id)
+      return :on_court(player, other.fixture.id)
     }
   }
 
@@ -136,13 +136,13 @@ fn on_court(today: Day, players: [Name]) -> Hold? {
 fn singles_first(today: Day, standing: Standing, players: [Name]) -> Hold? {
   claim (result is none) == no_singles_comes_first(today, standing, players)
 
-  if standing.kind is :singles { return none }
+  if standing.fixture.kind is :singles { return none }
   for other in today.matches {
     if other.rank < standing.rank
-        and other.kind is :singles
+        and other.fixture.kind is :singles
         and other.phase is not :finished(_)
         and players.first_where(player => has_place(other, player)) is some(player) {
-      return :singles_first(player, other.id)
+      return :singles_first(player, other.fixture.id)
     }
   }
 
@@ -184,7 +184,7 @@ fn shared_player(other: Standing, players: [Name]) -> Name? {
 }
 
 fn allowed_courts(today: Day, standing: Standing) -> [Text] {
-  if standing.courts is some(list) { list } else { today.courts }
+  if standing.fixture.courts is some(list) { list } else { today.courts }
 }
 
 // A suspended match has first claim on its own court, if its list allows that. A match with no list
@@ -200,7 +200,7 @@ fn court_for(today: Day, standing: Standing) -> Text? {
   }
 
   first = try allowed_courts(today, standing).first_where(court => can_take(today, standing, court))
-  if standing.courts is not none { return first }
+  if standing.fixture.courts is not none or not is_listed(today, first) { return first }
   today.courts.first_where(
     court => can_take(today, standing, court) and not is_listed(today, court)
   ) else first
@@ -217,26 +217,28 @@ fn can_take(today: Day, standing: Standing, court: Text) -> Bool {
 // The highest-ranked match for which this one has to keep off the court. A call back needn't.
 fn kept_for(today: Day, standing: Standing, court: Text) -> Name? {
   if standing.phase is not :uncalled { return none }
-  today.matches.first_where(other => other.rank < standing.rank and keeps(today, other, court))?.id
+  today.matches.first_where(
+    other => other.rank < standing.rank and keeps(today, other, court)
+  )?.fixture.id
 }
 
 fn keeps(today: Day, standing: Standing, court: Text) -> Bool {
   standing.phase is :uncalled
-    and (standing.keep_from is some(from) and from <= today.board.as_of)
-    and (standing.courts is some(list) and list.first() == court)
+    and (standing.fixture.keep_from is some(from) and from <= today.board.as_of)
+    and (standing.fixture.courts is some(list) and list.first() == court)
 }
 
 // If a new match can't have a free court that it's allowed, then each of those is kept.
 fn court_hold(today: Day, standing: Standing) -> Hold {
   // On most days no court is kept, and a second search of the courts would only slow each round.
-  if today.matches.all(other => other.keep_from is none) { return :no_court }
+  if today.matches.all(other => other.fixture.keep_from is none) { return :no_court }
   court = allowed_courts(today, standing).first_where(allowed => is_free(today, allowed))
     else return :no_court
   if kept_for(today, standing, court) is some(id) { :kept(court, id) } else { :no_court }
 }
 
 fn allows(standing: Standing, court: Text) -> Bool {
-  list = standing.courts else return true
+  list = standing.fixture.courts else return true
   list.has(court)
 }
 
@@ -244,7 +246,7 @@ fn is_listed(today: Day, court: Text) -> Bool {
   claim result != is_on_no_list(today, court)
 
   today.matches.any(
-    other => other.phase is :uncalled and other.courts is some(list) and list.has(court)
+    other => other.phase is :uncalled and other.fixture.courts is some(list) and list.has(court)
   )
 }
 
@@ -283,8 +285,10 @@ pub spec fn everyone_has_rested(today: Day, players: [Name]) -> Bool {
 }
 
 pub spec fn no_singles_comes_first(today: Day, standing: Standing, players: [Name]) -> Bool {
-  standing.kind is :singles or every other in today.matches {
-    if other.rank < standing.rank and other.kind is :singles and other.phase is not :finished(_) {
+  standing.fixture.kind is :singles or every other in today.matches {
+    if other.rank < standing.rank
+        and other.fixture.kind is :singles
+        and other.phase is not :finished(_) {
       every player in players {
         not (named(other.sides[0]) is some(first) and first.has(player))
           and not (named(other.sides[1]) is some(second) and second.has(player))
@@ -305,7 +309,7 @@ pub spec fn nothing_is_suspended(today: Day) -> Bool {
 }
 
 pub spec fn is_call_for(call: Call, standing: Standing) -> Bool {
-  call.match_id == standing.id
+  call.match_id == standing.fixture.id
     and (standing.sides[0] is :players(first) and first == call.sides[0])
     and (standing.sides[1] is :players(second) and second == call.sides[1])
     and match call.purpose {
@@ -346,11 +350,11 @@ pub spec fn could_resume(today: Day, standing: Standing) -> Bool {
 }
 
 pub spec fn is_due(today: Day, standing: Standing) -> Bool {
-  if standing.not_before is some(start) { start <= today.board.as_of }
+  if standing.fixture.not_before is some(start) { start <= today.board.as_of }
 }
 
 pub spec fn is_allowed(standing: Standing, court: Text) -> Bool {
-  if standing.courts is some(list) { list.has(court) }
+  if standing.fixture.courts is some(list) { list.has(court) }
 }
 
 pub spec fn can_go_back(today: Day, standing: Standing) -> Bool {
@@ -360,7 +364,7 @@ pub spec fn can_go_back(today: Day, standing: Standing) -> Bool {
 }
 
 pub spec fn has_a_court(today: Day, standing: Standing) -> Bool {
-  if standing.courts is some(list) {
+  if standing.fixture.courts is some(list) {
     any court in list { is_spare(today, standing, court) }
   } else {
     any court in today.courts { is_spare(today, standing, court) }
@@ -374,7 +378,7 @@ pub spec fn is_best_court(today: Day, standing: Standing, court: Text) -> Bool {
     return court == latest.court
   }
 
-  if standing.courts is some(list) {
+  if standing.fixture.courts is some(list) {
     return list.first_where(listed => is_spare(today, standing, listed)) == court
   }
 
@@ -401,8 +405,8 @@ pub spec fn is_unkept(today: Day, standing: Standing, court: Text) -> Bool {
   every other in today.matches {
     if other.rank < standing.rank
         and other.phase is :uncalled
-        and other.keep_from is some(from)
-        and other.courts is some(list) {
+        and other.fixture.keep_from is some(from)
+        and other.fixture.courts is some(list) {
       today.board.as_of < from or list.first() != court
     }
   }
@@ -410,6 +414,6 @@ pub spec fn is_unkept(today: Day, standing: Standing, court: Text) -> Bool {
 
 pub spec fn is_on_no_list(today: Day, court: Text) -> Bool {
   every other in today.matches {
-    if other.phase is :uncalled and other.courts is some(list) { not list.has(court) }
+    if other.phase is :uncalled and other.fixture.courts is some(list) { not list.has(court) }
   }
 }

@@ -19,7 +19,7 @@ pub Trouble is Shown {
 }
 
 pub type Watch {
-  pub readonly play: Order,
+  pub readonly play: read Order,
   services: Services,
   pub readonly ledger: Ledger,
   pub readonly pulse: Pulse,
@@ -29,13 +29,15 @@ pub type Watch {
   claim is_valid(@play)
 
 pub fn Watch.new(play: Order, services: Services) -> Watch {
+  from play
   proved require is_valid(play)
 
   Watch { play, services, ledger: Ledger(), pulse: Pulse() }
 }
 
-// Returns none until both services have answered.
-pub fn Watch.today(self) -> Day? {
+// Returns none until both services have answered. It changes nothing, but with `edit` the day
+// borrows just the order of play, and so can still be read after a call has been sent.
+pub fn Watch.today(edit self) -> Day? {
   if not @has_read_calls { return none }
   Day(@play, @ledger.announced, try @board)
 }
