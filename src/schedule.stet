@@ -62,6 +62,7 @@ pub fn next_call(today: Day) -> Call? {
   none
 }
 
+// A match waits first for its feeders, then for the reasons in `first_hold`, and last for a court.
 pub fn verdict(today: Day, standing: Standing) -> Verdict {
   claim if result is :ready(call) {
     nobody_is_on_court(today, call.sides[0] + call.sides[1])
@@ -92,32 +93,34 @@ pub fn verdict(today: Day, standing: Standing) -> Verdict {
     :winner_of(feeder) => return :held(:feeder(feeder))
   }
 
-  if on_court(today, first + second) is some(hold) { return :held(hold) }
-  is_new = standing.phase is :uncalled
-
-  // A call back can't wait for a singles, since the singles may be waiting for it to resume.
-  if is_new and singles_first(today, standing, first + second) is some(hold) { return :held(hold) }
-  rest = longest_rest(today, first + second)
-  if is_new and standing.fixture.not_before is some(start) and today.board.as_of < start {
-    rests_longer = rest is some(:resting(_, until)) and until > start
-    if not rests_longer { return :held(:start_time(start)) }
-  }
-
-  if rest is some(hold) { return :held(hold) }
-  if is_new and today.matches.first_where(other => other.phase is :suspended(_)) is some(other) {
-    return :held(:suspended_first(other.fixture.id))
-  }
-
+  if first_hold(today, standing, first + second) is some(hold) { return :held(hold) }
   court = court_for(today, standing) else return :held(court_hold(today, standing))
   state = today.board.courts.get(court) else panic("a free court is on the scoreboard")
   :ready(Call {
     number: today.calls.size + 1,
     match_id: standing.fixture.id,
-    purpose: if is_new { :start } else { :resume },
+    purpose: if standing.phase is :uncalled { :start } else { :resume },
     court: Name(court),
     sides: [first, second],
     stoppages: state.stoppages,
   })
+}
+
+// The reasons for waiting, best first, of a match whose players are known.
+fn first_hold(today: Day, standing: Standing, players: [Name]) -> Hold? {
+  claim if result is some(:singles_first(_, _)) {
+    not no_singles_comes_first(today, standing, players)
+  }
+
+  // A call back can't wait for a singles, since the singles may be waiting for it to resume.
+  if standing.phase is :suspended(_) {
+    return on_court(today, players) else longest_rest(today, players)
+  }
+
+  on_court(today, players)
+    else singles_first(today, standing, players)
+    else rest_or_start_time(today, standing, players)
+    else suspended_first(today)
 }
 
 fn on_court(today: Day, players: [Name]) -> Hold? {
@@ -154,9 +157,18 @@ fn has_place(standing: Standing, player: Name) -> Bool {
   standing.sides.any(side => side is :players(players) and players.has(player))
 }
 
+// Whichever ends later, or the start time if they end together.
+fn rest_or_start_time(today: Day, standing: Standing, players: [Name]) -> Hold? {
+  rest = longest_rest(today, players)
+  start = standing.fixture.not_before else return rest
+  rests_longer = rest is some(:resting(_, until)) and until > start
+  if start <= today.board.as_of or rests_longer { rest } else { :start_time(start) }
+}
+
 // Every finished match counts, since a long rest after singles can outlast a later one.
 fn longest_rest(today: Day, players: [Name]) -> Hold? {
   claim (result is none) == everyone_has_rested(today, players)
+  claim result is none | some(:resting(_, _))
 
   var longest: Hold? = none, rested_at = today.board.as_of
   for other in today.matches {
@@ -181,6 +193,11 @@ fn longest_rest(today: Day, players: [Name]) -> Hold? {
 
 fn shared_player(other: Standing, players: [Name]) -> Name? {
   players.first_where(player => other.players.has(player))
+}
+
+fn suspended_first(today: Day) -> Hold? {
+  suspended = try today.matches.first_where(other => other.phase is :suspended(_))
+  :suspended_first(suspended.fixture.id)
 }
 
 fn allowed_courts(today: Day, standing: Standing) -> [Text] {
