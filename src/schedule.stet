@@ -18,17 +18,29 @@ pub type Verdict = ready(Call) | held(Hold) | settled
 // Returns the call for the highest-ranked match that's ready. This looks at all the results at
 // once, so the order in which they arrived makes no difference.
 pub fn next_call(today: Day) -> Call? {
+  // Its players are free to play.
   claim if result is some(call) { nobody_is_on_court(today, call.sides[0] + call.sides[1]) }
   claim if result is some(call) { everyone_has_rested(today, call.sides[0] + call.sides[1]) }
+
+  // Its court is free, and the call has that court's count of stoppages, so later rain will show.
   claim if result is some(call) { is_open_and_empty(today, call.court) }
   claim if result is some(call) {
     today.board.courts.get(call.court)?.stoppages == call.stoppages
   }
 
+  // It takes the next number, so the announcer drops it if there's a call that it didn't allow for.
   claim if result is some(call) { call.number == today.calls.size + 1 }
+
+  // After rain, suspended matches go before any new one.
   claim if result is some(call) and call.purpose is :start { nothing_is_suspended(today) }
+
+  // It calls the highest-ranked match that's ready, to the best court that the match can have.
   claim if result is some(call) {
-    any standing in today.matches { is_call_for(call, standing) }
+    any rank, standing in today.matches {
+      is_first_ready(today, rank)
+        and is_call_for(call, standing)
+        and is_best_court(today, standing, call.court)
+    }
   }
 
   // A new match that could go on is never left waiting, and never overtaken.
@@ -47,14 +59,6 @@ pub fn next_call(today: Day) -> Call? {
     }
   }
 
-  claim if result is some(call) {
-    any rank, standing in today.matches {
-      is_first_ready(today, rank)
-        and is_call_for(call, standing)
-        and is_best_court(today, standing, call.court)
-    }
-  }
-
   for standing in today.matches {
     if verdict(today, standing) is :ready(call) { return call }
   }
@@ -64,6 +68,7 @@ pub fn next_call(today: Day) -> Call? {
 
 // A match waits first for its feeders, then for the reasons in `first_hold`, and last for a court.
 pub fn verdict(today: Day, standing: Standing) -> Verdict {
+  // next_call's claims follow from these three.
   claim if result is :ready(call) {
     nobody_is_on_court(today, call.sides[0] + call.sides[1])
       and everyone_has_rested(today, call.sides[0] + call.sides[1])
@@ -76,6 +81,8 @@ pub fn verdict(today: Day, standing: Standing) -> Verdict {
 
   claim if result is :ready(call) { is_best_court(today, standing, call.court) }
   claim (result is :ready(_)) == is_ready(today, standing)
+
+  // A singles is only given as the reason if there's one to play first.
   claim if result is :held(:singles_first(_, _)) {
     standing.sides[0] is :players(first)
       and standing.sides[1] is :players(second)
