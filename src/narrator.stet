@@ -5,7 +5,7 @@ import ./day { Day, Standing }
 import ./order { Name }
 import ./printer { Delivery, Printer }
 import ./report
-import ./watch { Service, Trouble }
+import ./watch { Trouble }
 
 type Subject = court(Name) | fixture(Name)
 

@@ -1,6 +1,6 @@
 // Compares the warnings with those of a referee who watches the scorers correct a day.
 import ./day { Call, Scoreboard, SideNumber }
-import ./order { Name, Fixture, Order, Rest }
+import ./order { Name, Order, Rest }
 import ./samples { doubles, singles }
 import ./schedule
 

@@ -7,7 +7,7 @@ import ./order { Fixture, Kind, Name, Order, is_playable }
 import ./places { is_in, is_placed, place }
 import ./schedule {
   could_resume, could_start, everyone_has_rested, is_open_and_empty, is_spare, next_call,
-  no_singles_comes_first, nobody_is_on_court, nothing_is_suspended, verdict,
+  no_singles_comes_first, nobody_is_on_court, verdict,
 }
 
 pub proof fn a_new_match_gets_its_turn(
@@ -26,7 +26,7 @@ pub proof fn a_new_match_gets_its_turn(
   require not waits_for_singles(rank, play, calls, board)
   require play.courts.has(court),
     may_use(play.matches[rank], court),
-    is_free(court, play, calls, board)
+    is_clear_for_play(court, play, calls, board)
   require every at in 0..rank { not is_kept_for(play.matches[at], court, calls, board) }
 
   claim next_call(today) is some(next)
@@ -53,7 +53,8 @@ pub proof fn a_suspended_match_gets_its_turn(
 ) {
   require mirrors(today, play, calls, board)
   require rank < play.matches.size, has_its_players(rank, play, calls, board)
-  require is_suspended(play.matches[rank].id, calls, board), is_free(court, play, calls, board)
+  require is_suspended(play.matches[rank].id, calls, board),
+    is_clear_for_play(court, play, calls, board)
   require may_use(play.matches[rank], court)
   require latest(play.matches[rank].id, calls)?.court == court
     or (play.courts.has(court) and every other in play.matches {
@@ -80,7 +81,7 @@ pub proof fn a_suspended_match_gets_its_turn(
 pub proof fn the_day_is_never_stuck(today: Day, play: Order, calls: [Call], board: Scoreboard) {
   require mirrors(today, play, calls, board), is_playable(play)
   require every call in calls { play.courts.has(call.court) }
-  require every court in play.courts { is_free(court, play, calls, board) }
+  require every court in play.courts { is_clear_for_play(court, play, calls, board) }
   require every fixture in play.matches {
     if board.results.get(fixture.id) is some(outcome) {
       board.as_of >= outcome.ended_at + rest(play, fixture)
@@ -115,9 +116,10 @@ pub proof fn the_day_is_never_stuck(today: Day, play: Order, calls: [Call], boar
     }
   } else if play.matches.find_where(fixture => not board.results.has(fixture.id)) is some(rank) {
     // This is the first match with no result, so both of its feeders have winners, no court is
-    // kept from it, and no singles comes before it.
+    // kept from it, and no singles comes before it. The prover needs only side 0's step, but a
+    // reader would wonder what became of side 1.
     places_are_filled(play, calls, board, rank, 0)
-    places_are_filled(play, calls, board, rank, 1)  // The prover can find this half by itself.
+    places_are_filled(play, calls, board, rank, 1)  // This is kept for the reader.
     some_court_is_allowed(play, rank)
     if play.courts.first_where(court => may_use(play.matches[rank], court)) is some(court) {
       a_new_match_gets_its_turn(today, play, calls, board, rank, court)
@@ -151,8 +153,9 @@ pub proof fn separate_draws_dont_wait_for_each_other(
       }
     }
   } by {
+    // A player may be on either side, though the prover needs only the first of these steps.
     places_go_to_entrants(play, calls, board, at, 0)
-    places_go_to_entrants(play, calls, board, at, 1)  // The prover can find this half by itself.
+    places_go_to_entrants(play, calls, board, at, 1)  // This is kept for the reader.
   }
 }
 
@@ -288,7 +291,8 @@ spec fn name_only_entrants(calls: [Call], play: Order) -> Bool {
   }
 }
 
-spec fn is_free(court: Name, play: Order, calls: [Call], board: Scoreboard) -> Bool {
+// This restates schedule.stet's `is_free` without a Day, so that a slip there can't change it too.
+spec fn is_clear_for_play(court: Name, play: Order, calls: [Call], board: Scoreboard) -> Bool {
   board.courts.get(court)?.is_open == true and every fixture in play.matches {
     if is_playing(fixture.id, calls, board) { latest(fixture.id, calls)?.court != court }
   }

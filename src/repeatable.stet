@@ -1,11 +1,8 @@
 // The same events always produce the same calls.
 import ./day { Call, Day, Scoreboard, mirrors, named }
 import ./order { Name, Order }
-import ./places { is_in, place }
-import ./schedule {
-  is_on_no_list, is_open_and_empty, is_ready, is_spare, next_call, nobody_is_on_court,
-  everyone_has_rested, nothing_is_suspended,
-}
+import ./places { place }
+import ./schedule { is_on_no_list, is_open_and_empty, is_ready, is_spare, next_call }
 
 // Neither the order of a scoreboard's results and courts makes any difference, nor a result for a
 // match that isn't in the order of play.
